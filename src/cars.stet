@@ -1,0 +1,109 @@
+// One car's way through the junction, and the record of its trip. Other cars don't come into it.
+import ./drivers { Driver }
+import ./roads { Place, RingCell, Road, bypass_cells, distance, ring_cells, road_cells }
+
+// A driver on the inner lane tries to move out once past the exit before their own.
+const weaving_cells = ring_cells / 4
+
+pub type Car {
+  pub readonly driver: Driver,
+  pub readonly place: Place,
+  // The cells that it has left, oldest first.
+  pub readonly trail: List<Place> = [],
+  pub readonly is_stopped: Bool = false,
+  pub readonly seconds_stopped: Size,
+  pub readonly ring_distance: Size = 0,
+  pub readonly extra_laps: Size = 0,
+}
+  // A car is never on a lane that leads to the wrong road.
+  claim if way_out(@place) is some(road) { road == @driver.to() }
+  // The laps that are counted account for every cell that it drives beyond the shortest way.
+  claim match @place {
+    :approach(road, _, _) | :bypass(road, _) =>
+      road == @driver.from and @ring_distance == 0 and @extra_laps == 0
+    :ring(_, cell) =>
+      @ring_distance + distance(cell, @driver.to().exit_cell) == way_round(@driver, @extra_laps)
+    :exit(_, _) => @ring_distance == way_round(@driver, @extra_laps)
+  }
+
+// The road that a car in this place can no longer avoid leaving by.
+pub spec fn way_out(place: Place) -> Road? {
+  match place {
+    :exit(road, _) => road
+    :bypass(road, _) => roads.destination(road, :right)
+    :approach(_, _, _) | :ring(_, _) => none
+  }
+}
+
+spec fn way_round(driver: Driver, extra_laps: Int) -> Int {
+  distance(driver.from.entry_cell, driver.to().exit_cell) + extra_laps * ring_cells
+}
+
+pub spec fn is_start(driver: Driver, place: Place) -> Bool {
+  match place {
+    :approach(road, _, cell) => road == driver.from and cell == 0
+    :bypass(road, cell) => road == driver.from and cell == 0 and driver.turn == :right
+    :ring(_, _) | :exit(_, _) => false
+  }
+}
+
+// `seconds_stopped` is how long the driver has already queued beyond the edge of the map.
+pub fn Car.new(driver: Driver, place: Place, seconds_stopped: Size) -> Car {
+  proved require is_start(driver, place)
+
+  Car { driver, place, seconds_stopped }
+}
+
+// The next cell if the car keeps to its lane. It's none at the give-way line and the map's edge.
+pub fn Car.cell_ahead(self) -> Place? {
+  to = @driver.to()
+  match @place {
+    :approach(road, lane, cell) if cell + 1 < road_cells => :approach(road, lane, cell + 1)
+    :ring(:outer, cell) if cell == to.exit_cell => :exit(to, 0)
+    :ring(lane, cell) => :ring(lane, (cell + 1) % ring_cells)
+    :exit(road, cell) if cell + 1 < road_cells => :exit(road, cell + 1)
+    :bypass(road, cell) if cell + 1 < bypass_cells => :bypass(road, cell + 1)
+    else => none
+  }
+}
+
+// The cell of the ring that the driver wants a gap for, either to enter or to change lanes.
+pub fn Car.wanted_cell(self) -> Place? {
+  match @place {
+    :approach(road, lane, cell) if cell == road_cells - 1 => :ring(lane, road.entry_cell)
+    :ring(:inner, cell) if @cells_to_exit(cell) < weaving_cells => :ring(:outer, cell)
+    else => none
+  }
+}
+
+fn Car.cells_to_exit(self, cell: RingCell) -> RingCell { distance(cell, @driver.to().exit_cell) }
+
+pub fn Car.is_at_edge(self) -> Bool {
+  match @place {
+    :exit(_, cell) => cell == road_cells - 1
+    :bypass(_, cell) => cell == bypass_cells - 1
+    :approach(_, _, _) | :ring(_, _) => false
+  }
+}
+
+pub fn Car.move_to(edit self, target: Place) {
+  proved require @cell_ahead() == target or @wanted_cell() == target
+  claim @place == target and @driver == old @driver
+
+  if @place is :ring(_, from) and target is :ring(_, to) and from != to {
+    if @cells_to_exit(from) == 0 { @extra_laps += 1 }
+    @ring_distance += 1
+  }
+
+  @trail.push(@place)
+  @place = target
+  @is_stopped = false
+}
+
+pub fn Car.wait(edit self) {
+  @is_stopped = true
+  @seconds_stopped += 1
+}
+
+// The seconds that it has lost so far, compared with having the junction to itself.
+pub fn Car.delay(self) -> Int { @seconds_stopped + @extra_laps * ring_cells }

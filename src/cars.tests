@@ -1,0 +1,48 @@
+import ./roads { Lane, Turn }
+
+fn car_on_ring(from: Road, turn: Turn, lane: Lane) -> Car {
+  var car = Car(Driver { number: 1, from, turn, nerve: :bold, gap: 1 }, :approach(from, lane, 0), 0)
+  drive_to_end(edit car)
+  car.move_to(car.wanted_cell() else panic("it isn't at the line"))
+  car
+}
+
+fn drive_to_end(edit car: Car) {
+  while car.cell_ahead() is some(next) { car.move_to(next) }
+}
+
+fn drive(edit car: Car, cells: Int) {
+  for _ in 0..cells { car.move_to(car.cell_ahead() else panic("the lane ended")) }
+}
+
+test "the outer lane leads to the driver's exit" {
+  var car = car_on_ring(each(Road.all), each(Turn.all), :outer)
+  drive_to_end(edit car)
+  expect car.place == :exit(car.driver.to(), 4) and car.is_at_edge() and car.delay() == 0
+}
+
+test "a lap is counted each time that the inner lane carries a car past its exit" {
+  var car = car_on_ring(each(Road.all), :ahead, :inner)
+  drive(edit car, 10)
+  expect car.extra_laps == 0
+  drive(edit car, 1)
+  expect car.extra_laps == 1
+  drive(edit car, 24)
+  expect car.extra_laps == 2 and car.delay() == 48
+}
+
+test "a driver wants the outer lane only after the exit before their own" {
+  var car = car_on_ring(:north, :left, :inner)
+  drive(edit car, 10)
+  expect car.place == :ring(:inner, Road.south.exit_cell) and car.wanted_cell() is none
+  drive(edit car, 1)
+  expect car.wanted_cell() == :ring(:outer, 12)
+}
+
+test "the trail has each cell that the car has left, however long it stood there" {
+  var car = car_on_ring(:north, :left, :outer)
+  car.wait()
+  drive(edit car, 1)
+  expect car.trail[4..] == [:approach(:north, :outer, 4), :ring(:outer, 1)]
+  expect car.delay() == 1 and not car.is_stopped
+}

@@ -1,0 +1,17 @@
+// Who is driving, and where to. None of this changes during a trip.
+import ./roads { Road, Turn }
+
+// How many clear cells a driver wants behind the one that they move into. Traffic covers a cell in
+// a second, so it's a time as well.
+pub type Gap = Int where 1 <= it <= 5
+
+// `outer_lane_bias` is how many more cars the driver will queue behind to stay off the inner lane.
+pub table Nerve | title: Str | least_gap: Gap | most_gap: Gap | outer_lane_bias: Size {
+  bold          | "Bold"     | 1              | 1             | 0
+  steady        | "Steady"   | 2              | 3             | 0
+  timid         | "Timid"    | 4              | 5             | 2
+}
+
+pub data Driver { number: Size, from: Road, turn: Turn, nerve: Nerve, gap: Gap }
+
+pub fn Driver.to(self) -> Road { roads.destination(@from, @turn) }
