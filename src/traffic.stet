@@ -1,0 +1,151 @@
+// The cars on the map, and how they share it. Each moves at most one cell forward in a second.
+import ./cars { Car, is_start, way_out }
+import ./drivers { Driver, Gap }
+import ./roads { Lane, Place, RingCell, Road, distance }
+
+pub type Traffic {
+  // In the order that they came, so the front of a queue moves before the rest of it.
+  pub readonly cars: List<Car> = [],
+}
+  // Two cars never share a cell.
+  claim every i in 0..@cars.size {
+    every j in 0..i { @cars[i].place != @cars[j].place }
+  }
+
+// What happened in one second.
+pub data Outcome { departed: List<Car>, missed_exit: List<Driver> }
+
+spec fn is_clear(all: [Car], lane: Lane, cell: RingCell, gap: Gap) -> Bool {
+  every other in all {
+    if other.place is :ring(its_lane, its_cell) and its_lane == lane {
+      distance(its_cell, cell) > gap and distance(cell, its_cell) > 1
+    }
+  }
+}
+
+// Whether every lane of the ring that this move joins or crosses has the driver's own gap.
+spec fn meets_requirement(all: [Car], car: Car, target: Place) -> Bool {
+  :ring(lane, cell) = target else return true
+  gap = car.driver.gap
+  match car.place {
+    :ring(current, _) => current == lane or is_clear(all, lane, cell, gap)
+    else => is_clear(all, lane, cell, gap) and is_clear(all, :outer, cell, gap)
+  }
+}
+
+pub spec fn laps_of(all: [Car]) -> Int { all.sum(car => car.extra_laps) }
+
+pub fn Traffic.new() -> Traffic { Traffic {} }
+
+pub fn Traffic.is_free(self, place: Place) -> Bool { @cars.all(car => car.place != place) }
+
+// Puts a driver on the first cell of a lane. Returns false if there's a car there.
+pub fn Traffic.admit(edit self, driver: Driver, place: Place, seconds_stopped: Size) -> Bool {
+  proved require is_start(driver, place)
+  claim @cars.size == old @cars.size + if result { 1 } else { 0 }
+  claim laps_of(@cars) == laps_of(old @cars)
+
+  if not @is_free(place) { return false }
+  @cars.push(Car(driver, place, seconds_stopped))
+  true
+}
+
+// Runs one second. Cars on the ring go first, and those at a give-way line take what gaps are left.
+pub fn Traffic.step(edit self, red_lights: [Road]) -> Outcome {
+  // Each car leaves only by its intended exit, and none vanishes.
+  claim every car in result.departed { way_out(car.place) == car.driver.to() }
+  claim @cars.size + result.departed.size == old @cars.size
+
+  // Every lap that begins is reported.
+  claim laps_of(@cars) + laps_of(result.departed) == laps_of(old @cars) + result.missed_exit.size
+
+  // Nobody enters on a red light.
+  claim before Car.move_to(car, target) {
+    if car.place is :approach(road, _, _) and target is :ring(_, _) { not red_lights.has(road) }
+  }
+
+  departed = @cars.filter(car => car.is_at_edge())
+  @cars.retain(car => not car.is_at_edge())
+  prove @cars.size + departed.size == old @cars.size
+  spec earlier_laps = laps_of(@cars)
+
+  var missed_exit = List<Driver>(), at_line = List<Size>()
+  for index in 0..@cars.size {
+    invariant laps_of(@cars) == earlier_laps + missed_exit.size
+
+    next = @cars[index].cell_ahead() else {
+      at_line.push(index)
+      continue
+    }
+
+    laps = @cars[index].extra_laps
+    if @is_free(next) { @move(index, next) } else { @cars[index].wait() }
+    if @cars[index].extra_laps > laps { missed_exit.push(@cars[index].driver) }
+  }
+
+  for index in 0..@cars.size {
+    invariant laps_of(@cars) == earlier_laps + missed_exit.size
+
+    if @cars[index].place is :ring(_, _) { _ = @take_gap(index) }
+  }
+
+  for index in at_line {
+    invariant laps_of(@cars) == earlier_laps + missed_exit.size
+
+    @enter_or_wait(index, red_lights)
+  }
+
+  Outcome { departed, missed_exit }
+}
+
+fn Traffic.enter_or_wait(edit self, index: Size, red_lights: [Road]) {
+  require index < @cars.size
+
+  is_held = @cars[index].place is :approach(road, _, _) and red_lights.has(road)
+  if is_held or not @take_gap(index) { @cars[index].wait() }
+}
+
+// Enters the ring or changes lanes, if the driver wants to and there's room.
+fn Traffic.take_gap(edit self, index: Size) -> Bool {
+  require index < @cars.size
+
+  // Nobody turns down a gap that meets their requirement, either.
+  claim result
+    == ((old @cars[index]).wanted_cell() is some(wanted)
+      and meets_requirement(old @cars, old @cars[index], wanted))
+  claim if result { (old @cars[index]).wanted_cell() == @cars[index].place }
+
+  some(:ring(lane, cell)) = @cars[index].wanted_cell() else return false
+  gap = @cars[index].driver.gap
+
+  // The only way to the inner lane is across the outer one.
+  if not @has_gap(:outer, cell, gap) { return false }
+  if lane is :inner and not @has_gap(:inner, cell, gap) { return false }
+
+  @move(index, :ring(lane, cell))
+  true
+}
+
+// Besides their own gap behind, every driver leaves one clear cell in front.
+fn Traffic.has_gap(self, lane: Lane, cell: RingCell, gap: Gap) -> Bool {
+  claim result == is_clear(@cars, lane, cell, gap)
+
+  in_front = (cell + 1) % roads.ring_cells
+  not @cars.any(car => {
+    car.place is :ring(its_lane, its_cell)
+      and its_lane == lane
+      and distance(its_cell, in_front) <= gap + 1
+  })
+}
+
+// Every move of every car is made here.
+fn Traffic.move(edit self, index: Size, target: Place) {
+  require index < @cars.size
+  proved require @cars[index].cell_ahead() == target or @cars[index].wanted_cell() == target
+  proved require every car in @cars { car.place != target }
+
+  // A driver enters or changes lanes only when the gap meets that driver's own requirement.
+  proved require meets_requirement(@cars, @cars[index], target)
+
+  @cars[index].move_to(target)
+}

@@ -1,0 +1,58 @@
+import ./roads { Turn }
+
+fn Traffic.send(edit self, from: Road, turn: Turn, lane: Lane, gap: Gap = 1) {
+  driver = Driver { number: @cars.size, from, turn, nerve: :steady, gap }
+  if not @admit(driver, :approach(from, lane, 0), 0) { panic("the lane is full") }
+}
+
+fn Traffic.run(edit self, seconds: Int, red_lights: [Road] = []) -> List<Car> {
+  var departed = List<Car>()
+  for _ in 0..seconds { departed.append(@step(red_lights).departed) }
+  departed
+}
+
+test "a car that's alone never waits, and leaves by its exit" {
+  var traffic = Traffic()
+  traffic.send(:south, :left, each(Lane.all), gap: 5)
+  departed = traffic.run(27)
+  expect departed.map(car => (car.place, car.delay())) == [(:exit(:west, 4), 0)]
+}
+
+test "a driver enters only with their own gap behind, and a clear cell in front" {
+  gap = each(1..=5)
+  behind = each(-3..=6)  // where the other car is as the driver looks
+  (their_lane, own_lane) = (each(Lane.all), each(Lane.all))
+  var traffic = Traffic()
+  traffic.send(:north, :left, their_lane)
+  _ = traffic.run(6 - behind)
+  traffic.send(:west, :left, own_lane, gap)
+  _ = traffic.run(5)
+
+  paths_cross = their_lane is :outer or own_lane is :inner
+  expect traffic.cars[1].is_stopped == (paths_cross and -1 <= behind <= gap)
+}
+
+test "in the same traffic, a bold driver gets across and a timid one goes once more around" {
+  (gap, laps) = each((1, 0), (2, 0), (3, 1), (5, 1))
+  var traffic = Traffic()
+  traffic.send(:north, :ahead, :inner, gap)
+  _ = traffic.run(3)
+  traffic.send(:north, :ahead, :outer)  // It stays three cells behind.
+
+  departed = traffic.run(60).sorted_by(car => car.driver.number)
+  expect departed.map(car => car.extra_laps) == [laps, 0]
+  expect departed.all(car => car.place == :exit(:south, 4))
+}
+
+test "a red light holds its own entrance, and the queue fills the lane" {
+  var traffic = Traffic()
+  traffic.send(:east, :right, :outer)
+  for _ in 0..5 {
+    traffic.send(:west, :right, :outer)
+    _ = traffic.run(4, [:west])
+  }
+
+  expect traffic.cars.size == 5 and traffic.cars.all(car => car.driver.from == :west)
+  expect not traffic.admit(traffic.cars[0].driver, :approach(:west, :outer, 0), 0)
+  expect traffic.run(30).size == 5
+}
