@@ -1,0 +1,42 @@
+// What the student can change at an entrance, and which lane a driver picks as a result.
+import ./drivers { Driver }
+import ./roads { Lane, Turn }
+
+// The lanes that carry a turn's arrow. There's no "neither", so no repainting can strand a driver.
+pub type Marking = inner | outer | both
+
+pub type Entrance { markings: [Marking; 3] = [:inner, :both, :outer] }
+
+pub fn Entrance.new() -> Entrance { Entrance {} }
+
+pub fn Entrance.marking(self, turn: Turn) -> Marking { @markings[Int(turn)] }
+
+pub fn Entrance.has_arrow(self, lane: Lane, turn: Turn) -> Bool {
+  match @marking(turn) {
+    :inner => lane is :inner
+    :outer => lane is :outer
+    :both => true
+  }
+}
+
+pub fn Entrance.repaint(edit self, turn: Turn) {
+  @markings[Int(turn)] = match @marking(turn) {
+    :inner => :both
+    :both => :outer
+    :outer => :inner
+  }
+}
+
+// The queues are how many cars the driver can see in each lane.
+pub fn Entrance.lane_for(self, driver: Driver, inner_queue: Size, outer_queue: Size) -> Lane {
+  // Drivers obey the arrows.
+  claim @has_arrow(result, driver.turn)
+
+  inner_cost = inner_queue + driver.nerve.outer_lane_bias
+  match @marking(driver.turn) {
+    :inner => :inner
+    :outer => :outer
+    :both if inner_cost == outer_queue => if driver.turn is :left { :inner } else { :outer }
+    :both => if inner_cost < outer_queue { :inner } else { :outer }
+  }
+}

@@ -1,0 +1,71 @@
+// The whole junction: its entrances, the traffic on the map, and the queues that reach beyond it.
+import ./cars { Car, is_start }
+import ./drivers { Driver }
+import ./entrances { Entrance }
+import ./roads { Lane, Place, Road }
+import ./traffic { Traffic }
+
+type Waiting { driver: Driver, since: Size }
+
+pub type Junction {
+  // Seconds since the start.
+  pub readonly now: Size = 0,
+  pub readonly traffic: Traffic = Traffic(),
+  pub entrances: [Entrance; 4] = [Entrance(); 4],
+  // Beyond the map, each road has a single lane, whose queue can be of any length.
+  backlogs: [Deque<Waiting>; 4] = [Deque(), Deque(), Deque(), Deque()],
+}
+
+pub fn Junction.new() -> Junction { Junction {} }
+
+pub fn Junction.entrance(self, road: Road) -> edit Entrance { @entrances[Int(road)] }
+
+pub fn Junction.backlog(self, road: Road) -> Size { @backlogs[Int(road)].size }
+
+// How many cars from this road are standing still, on the map or beyond it.
+pub fn Junction.queue(self, road: Road) -> Size {
+  @backlog(road) + @traffic.cars.count(car => car.is_stopped and car.driver.from == road)
+}
+
+spec fn Junction.population(self) -> Int {
+  @traffic.cars.size + @backlogs[0].size + @backlogs[1].size + @backlogs[2].size + @backlogs[3].size
+}
+
+// Runs one second, and returns the cars that left in it.
+pub fn Junction.step(edit self, arriving: [Driver]) -> List<Car> {
+  // No car vanishes, and none appears from nowhere.
+  claim @population() + result.size == (old self).population() + arriving.size
+
+  @now += 1
+  outcome = @traffic.step([])
+  for driver in arriving {
+    @backlogs[Int(driver.from)].push_back(Waiting { driver, since: @now })
+  }
+
+  for road in Road.all { @admit_next(road) }
+  outcome.departed
+}
+
+// The first driver beyond the map picks a lane. If it's full, everyone behind has to wait too.
+fn Junction.admit_next(edit self, road: Road) {
+  claim @population() == (old self).population()
+
+  next = @backlogs[Int(road)].first() else return
+  if @traffic.admit(next.driver, @start_for(next.driver), @now - next.since) {
+    _ = @backlogs[Int(road)].pop_front()
+  }
+}
+
+fn Junction.start_for(self, driver: Driver) -> Place {
+  claim is_start(driver, result)
+
+  road = driver.from
+  lane = @entrance(road).lane_for(driver, @cars_in(road, :inner), @cars_in(road, :outer))
+  :approach(road, lane, 0)
+}
+
+fn Junction.cars_in(self, road: Road, lane: Lane) -> Size {
+  @traffic.cars.count(car => {
+    car.place is :approach(its_road, its_lane, _) and its_road == road and its_lane == lane
+  })
+}

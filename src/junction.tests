@@ -1,0 +1,29 @@
+import ./demand { Arrivals, Demand }
+import ./roads { Turn }
+
+fn platoon(count: Size, from: Road, turn: Turn) -> List<Driver> {
+  List.filled_by(count, number => Driver { number, from, turn, nerve: :bold, gap: 1 })
+}
+
+fn Junction.run(edit self, seconds: Int, flows: Demand = Demand.uniform(0)) -> List<Car> {
+  var arrivals = Arrivals(1), departed = List<Car>()
+  for _ in 0..seconds { departed.append(@step(arrivals.next_second(flows))) }
+  departed
+}
+
+test "a queue moves off in order, a car every two seconds, and waiting beyond the map is delay" {
+  var junction = Junction()
+  _ = junction.step(platoon(12, :west, :right))
+  expect junction.queue(:west) == 11 and junction.queue(:east) == 0
+  trips = junction.run(60).map(car => (Int(car.driver.number), car.delay()))
+  expect trips == List.filled_by(12, number => (Int(number), 2 * number))
+}
+
+test "a car that's already in a lane keeps it when the arrows change" {
+  var junction = Junction()
+  _ = junction.step(platoon(2, :north, :left))
+  junction.entrance(:north).repaint(:left)
+  junction.entrance(:north).repaint(:left)
+  starts = junction.run(80).sorted_by(car => car.driver.number).map(car => car.trail[0])
+  expect starts == [:approach(:north, :inner, 0), :approach(:north, :outer, 0)]
+}
