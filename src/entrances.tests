@@ -30,3 +30,13 @@ test "in a tie, only a driver turning left takes the inner lane" {
   expect entrance.lane_for(going(:left, :bold), 0, 0) == :inner
   expect entrance.lane_for(going(:ahead, :bold), 0, 0) == :outer
 }
+
+test "each setting of the signal is red for longer, until it's taken away" {
+  var entrance = Entrance(), red_in_a_minute = List<Int>()
+  for _ in 0..4 {
+    entrance.next_signal()
+    red_in_a_minute.push(List.filled_by(60, now => entrance.is_red(now)).count(is_red => is_red))
+  }
+
+  expect red_in_a_minute == [20, 30, 40, 0]
+}

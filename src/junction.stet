@@ -20,6 +20,8 @@ pub fn Junction.new() -> Junction { Junction {} }
 
 pub fn Junction.entrance(self, road: Road) -> edit Entrance { @entrances[Int(road)] }
 
+pub fn Junction.is_red(self, road: Road) -> Bool { @entrance(road).is_red(@now) }
+
 pub fn Junction.backlog(self, road: Road) -> Size { @backlogs[Int(road)].size }
 
 // How many cars from this road are standing still, on the map or beyond it.
@@ -37,7 +39,7 @@ pub fn Junction.step(edit self, arriving: [Driver]) -> List<Car> {
   claim @population() + result.size == (old self).population() + arriving.size
 
   @now += 1
-  outcome = @traffic.step([])
+  outcome = @traffic.step(Road.all.filter(road => @is_red(road)))
   for driver in arriving {
     @backlogs[Int(driver.from)].push_back(Waiting { driver, since: @now })
   }
@@ -60,6 +62,8 @@ fn Junction.start_for(self, driver: Driver) -> Place {
   claim is_start(driver, result)
 
   road = driver.from
+  if @entrance(road).has_bypass and driver.turn is :right { return :bypass(road, 0) }
+
   lane = @entrance(road).lane_for(driver, @cars_in(road, :inner), @cars_in(road, :outer))
   :approach(road, lane, 0)
 }

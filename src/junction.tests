@@ -27,3 +27,25 @@ test "a car that's already in a lane keeps it when the arrows change" {
   starts = junction.run(80).sorted_by(car => car.driver.number).map(car => car.trail[0])
   expect starts == [:approach(:north, :inner, 0), :approach(:north, :outer, 0)]
 }
+
+test "a bypass takes right turns only, and those on it finish when it's removed" {
+  road = each(Road.all)
+  var junction = Junction()
+  junction.entrance(road).toggle_bypass()
+  _ = junction.step(platoon(1, road, :ahead) + platoon(2, road, :right))
+  _ = junction.run(1)
+  junction.entrance(road).toggle_bypass()
+
+  trips = junction.run(60).map(car => (car.driver.turn, car.ring_distance))
+  expect trips == [(:right, 0), (:right, 4), (:ahead, 10)]
+}
+
+test "a signal holds a car until it turns green" {
+  var junction = Junction()
+  junction.entrance(:west).next_signal()
+  _ = junction.step(platoon(1, :west, :right))
+  _ = junction.run(8)
+  expect junction.is_red(:west) and junction.queue(:west) == 1
+  _ = junction.run(1)
+  expect not junction.is_red(:west) and junction.traffic.cars[0].place == :ring(:outer, 7)
+}
