@@ -1,9 +1,10 @@
 // The whole junction: its entrances, the traffic on the map, and the queues that reach beyond it.
 import ./cars { Car, is_start }
-import ./drivers { Driver }
+import ./drivers { Driver, Nerve }
 import ./entrances { Entrance }
 import ./roads { Lane, Place, Road }
-import ./traffic { Traffic }
+import ./tally { Tally }
+import ./traffic { Traffic, laps_of }
 
 type Waiting { driver: Driver, since: Size }
 
@@ -14,6 +15,8 @@ pub type Junction {
   pub entrances: [Entrance; 4] = [Entrance(); 4],
   // Beyond the map, each road has a single lane, whose queue can be of any length.
   backlogs: [Deque<Waiting>; 4] = [Deque(), Deque(), Deque(), Deque()],
+  // How many of each nerve are in each backlog, so that a long one takes no longer to count.
+  backlog_nerves: [[Size; 3]; 4] = [[0; 3]; 4],
 }
 
 pub fn Junction.new() -> Junction { Junction {} }
@@ -34,18 +37,40 @@ spec fn Junction.population(self) -> Int {
 }
 
 // Runs one second, and returns the cars that left in it.
-pub fn Junction.step(edit self, arriving: [Driver]) -> List<Car> {
+pub fn Junction.step(edit self, arriving: [Driver], edit counts: Tally) -> List<Car> {
   // No car vanishes, and none appears from nowhere.
   claim @population() + result.size == (old self).population() + arriving.size
 
+  // Every extra lap is counted, including those of cars that are still circling.
+  claim counts.total.extra_laps - old counts.total.extra_laps
+    == laps_of(@traffic.cars) + laps_of(result) - laps_of(old @traffic.cars)
+
   @now += 1
   outcome = @traffic.step(Road.all.filter(road => @is_red(road)))
-  for driver in arriving {
-    @backlogs[Int(driver.from)].push_back(Waiting { driver, since: @now })
+  for driver in arriving { @join_backlog(driver) }
+  for road in Road.all { @admit_next(road) }
+  counts.record(outcome)
+  @count_stopped(edit counts)
+  outcome.departed
+}
+
+fn Junction.count_stopped(self, edit counts: Tally) {
+  claim counts.total.extra_laps == old counts.total.extra_laps
+
+  for car in @traffic.cars {
+    if car.is_stopped { counts.record_stopped(car.driver.from, car.driver.nerve, 1) }
   }
 
-  for road in Road.all { @admit_next(road) }
-  outcome.departed
+  for road in Road.all {
+    for nerve in Nerve.all {
+      counts.record_stopped(road, nerve, @backlog_nerves[Int(road)][Int(nerve)])
+    }
+  }
+}
+
+fn Junction.join_backlog(edit self, driver: Driver) {
+  @backlogs[Int(driver.from)].push_back(Waiting { driver, since: @now })
+  @backlog_nerves[Int(driver.from)][Int(driver.nerve)] += 1
 }
 
 // The first driver beyond the map picks a lane. If it's full, everyone behind has to wait too.
@@ -54,6 +79,7 @@ fn Junction.admit_next(edit self, road: Road) {
 
   next = @backlogs[Int(road)].first() else return
   if @traffic.admit(next.driver, @start_for(next.driver), @now - next.since) {
+    @backlog_nerves[Int(road)][Int(next.driver.nerve)] -= 1
     _ = @backlogs[Int(road)].pop_front()
   }
 }

@@ -5,15 +5,23 @@ fn platoon(count: Size, from: Road, turn: Turn) -> List<Driver> {
   List.filled_by(count, number => Driver { number, from, turn, nerve: :bold, gap: 1 })
 }
 
+fn Junction.send(edit self, arriving: [Driver]) {
+  var counts = Tally()
+  _ = @step(arriving, edit counts)
+}
+
 fn Junction.run(edit self, seconds: Int, flows: Demand = Demand.uniform(0)) -> List<Car> {
-  var arrivals = Arrivals(1), departed = List<Car>()
-  for _ in 0..seconds { departed.append(@step(arrivals.next_second(flows))) }
+  var arrivals = Arrivals(1), departed = List<Car>(), counts = Tally()
+  for _ in 0..seconds {
+    departed.append(@step(arrivals.next_second(flows), edit counts))
+  }
+
   departed
 }
 
 test "a queue moves off in order, a car every two seconds, and waiting beyond the map is delay" {
   var junction = Junction()
-  _ = junction.step(platoon(12, :west, :right))
+  junction.send(platoon(12, :west, :right))
   expect junction.queue(:west) == 11 and junction.queue(:east) == 0
   trips = junction.run(60).map(car => (Int(car.driver.number), car.delay()))
   expect trips == List.filled_by(12, number => (Int(number), 2 * number))
@@ -21,7 +29,7 @@ test "a queue moves off in order, a car every two seconds, and waiting beyond th
 
 test "a car that's already in a lane keeps it when the arrows change" {
   var junction = Junction()
-  _ = junction.step(platoon(2, :north, :left))
+  junction.send(platoon(2, :north, :left))
   junction.entrance(:north).repaint(:left)
   junction.entrance(:north).repaint(:left)
   starts = junction.run(80).sorted_by(car => car.driver.number).map(car => car.trail[0])
@@ -32,7 +40,7 @@ test "a bypass takes right turns only, and those on it finish when it's removed"
   road = each(Road.all)
   var junction = Junction()
   junction.entrance(road).toggle_bypass()
-  _ = junction.step(platoon(1, road, :ahead) + platoon(2, road, :right))
+  junction.send(platoon(1, road, :ahead) + platoon(2, road, :right))
   _ = junction.run(1)
   junction.entrance(road).toggle_bypass()
 
@@ -43,7 +51,7 @@ test "a bypass takes right turns only, and those on it finish when it's removed"
 test "a signal holds a car until it turns green" {
   var junction = Junction()
   junction.entrance(:west).next_signal()
-  _ = junction.step(platoon(1, :west, :right))
+  junction.send(platoon(1, :west, :right))
   _ = junction.run(8)
   expect junction.is_red(:west) and junction.queue(:west) == 1
   _ = junction.run(1)

@@ -26,9 +26,10 @@ spec fn is_clear(all: [Car], lane: Lane, cell: RingCell, gap: Gap) -> Bool {
 // Whether every lane of the ring that this move joins or crosses has the driver's own gap.
 spec fn meets_requirement(all: [Car], car: Car, target: Place) -> Bool {
   :ring(lane, cell) = target else return true
-  gap = car.driver.gap
+  (gap, to) = (car.driver.gap, car.driver.to())
+  is_on_tail = cell == to.exit_cell and any other in all { other.place == :exit(to, 0) }
   match car.place {
-    :ring(current, _) => current == lane or is_clear(all, lane, cell, gap)
+    :ring(current, _) => current == lane or (is_clear(all, lane, cell, gap) and not is_on_tail)
     else => is_clear(all, lane, cell, gap) and is_clear(all, :outer, cell, gap)
   }
 }
@@ -116,11 +117,14 @@ fn Traffic.take_gap(edit self, index: Size) -> Bool {
   claim if result { (old @cars[index]).wanted_cell() == @cars[index].place }
 
   some(:ring(lane, cell)) = @cars[index].wanted_cell() else return false
-  gap = @cars[index].driver.gap
+  (gap, to) = (@cars[index].driver.gap, @cars[index].driver.to())
 
   // The only way to the inner lane is across the outer one.
   if not @has_gap(:outer, cell, gap) { return false }
   if lane is :inner and not @has_gap(:inner, cell, gap) { return false }
+
+  // At the driver's exit, a car that has just turned off is in front of them too.
+  if cell == to.exit_cell and not @is_free(:exit(to, 0)) { return false }
 
   @move(index, :ring(lane, cell))
   true

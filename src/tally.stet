@@ -1,0 +1,64 @@
+// Counts delays and extra laps, by road and by nerve. They're counted as they happen and not when a
+// trip ends, or the drivers who are worst off, and never get out, would be missing.
+import ./drivers { Driver, Nerve }
+import ./roads { Road, ring_cells }
+import ./traffic { Outcome }
+
+pub data Counts { departures: Size = 0, seconds_stopped: Size = 0, extra_laps: Size = 0 }
+
+pub fn Counts.delay(self) -> Int { @seconds_stopped + @extra_laps * ring_cells }
+
+// Seconds lost for each car that got out. It's none if no car did.
+pub fn Counts.delay_per_car(self) -> Int? { @per_departure(@delay()) }
+
+pub fn Counts.laps_per_hundred(self) -> Int? { @per_departure(@extra_laps * 100) }
+
+fn Counts.per_departure(self, amount: Int) -> Int? {
+  if @departures == 0 { none } else { (amount + @departures / 2) / @departures }
+}
+
+pub type Tally {
+  pub readonly total: Counts = Counts {},
+  by_road: [Counts; 4] = [Counts {}; 4],
+  by_nerve: [Counts; 3] = [Counts {}; 3],
+}
+
+pub fn Tally.new() -> Tally { Tally {} }
+
+// The drivers who come from this road.
+pub fn Tally.of_road(self, road: Road) -> Counts { @by_road[Int(road)] }
+
+pub fn Tally.of_nerve(self, nerve: Nerve) -> Counts { @by_nerve[Int(nerve)] }
+
+pub fn Tally.record(edit self, outcome: Outcome) {
+  claim @total.extra_laps == old @total.extra_laps + outcome.missed_exit.size
+
+  for car in outcome.departed {
+    @add(car.driver.from, car.driver.nerve, Counts { departures: 1 })
+  }
+
+  for driver in outcome.missed_exit { @add(driver.from, driver.nerve, Counts { extra_laps: 1 }) }
+}
+
+// Records that this many cars have stood still for a second.
+pub fn Tally.record_stopped(edit self, from: Road, nerve: Nerve, cars: Size) {
+  @add(from, nerve, Counts { seconds_stopped: cars })
+}
+
+fn Tally.add(edit self, from: Road, nerve: Nerve, more: Counts) {
+  @total.add(more)
+  @by_road[Int(from)].add(more)
+  @by_nerve[Int(nerve)].add(more)
+}
+
+fn Counts.add(edit self, more: Counts) {
+  @departures += more.departures
+  @seconds_stopped += more.seconds_stopped
+  @extra_laps += more.extra_laps
+}
+
+test "rates are rounded to the nearest, and there are none until a car gets out" {
+  counts = Counts { departures: 3, seconds_stopped: 2, extra_laps: 2 }
+  expect counts.delay_per_car() == 17 and counts.laps_per_hundred() == 67
+  expect Counts { seconds_stopped: 9 }.delay_per_car() is none
+}
