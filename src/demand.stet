@@ -16,7 +16,7 @@ pub fn Demand.uniform(flow: Flow) -> Demand { Demand { flows: [[flow; 3]; 4] } }
 
 // A stream from the south sweeps past the east entrance, and leaves it few gaps.
 pub fn Demand.rush_hour() -> Demand {
-  Demand { flows: [[80, 120, 60], [80, 120, 160], [340, 340, 80], [60, 80, 80]] }
+  Demand { flows: [[60, 100, 60], [240, 220, 280], [400, 300, 40], [120, 100, 60]] }
 }
 
 pub fn Demand.flow(self, from: Road, turn: Turn) -> Flow { @flows[Int(from)][Int(turn)] }

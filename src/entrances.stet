@@ -5,20 +5,16 @@ import ./roads { Lane, Turn }
 // The lanes that carry a turn's arrow. There's no "neither", so no repainting can strand a driver.
 pub type Marking = inner | outer | both
 
+// A signal is red at the start of each cycle, and green for the rest. These are all in seconds.
 pub const signal_cycle = 30
-
-// A signal is red at the start of each cycle, and green for the rest.
-pub table Signal | red_seconds: Size {
-  off            | 0
-  short_red      | 10
-  even           | 15
-  long_red       | 20
-}
+const red_step = 5
+const longest_red = 20
 
 pub type Entrance {
   markings: [Marking; 3] = [:inner, :both, :outer],
   pub readonly has_bypass: Bool = false,
-  pub readonly signal: Signal = :off,
+  // It's 0 if there's no signal.
+  pub readonly red_seconds: Size = 0,
 }
 
 pub fn Entrance.new() -> Entrance { Entrance {} }
@@ -44,10 +40,12 @@ pub fn Entrance.repaint(edit self, turn: Turn) {
 pub fn Entrance.toggle_bypass(edit self) { @has_bypass = not @has_bypass }
 
 pub fn Entrance.next_signal(edit self) {
-  @signal = Signal.all[(Int(@signal) + 1) % Signal.all.size]
+  @red_seconds = if @red_seconds < longest_red { @red_seconds + red_step } else { 0 }
 }
 
-pub fn Entrance.is_red(self, now: Size) -> Bool { now % signal_cycle < @signal.red_seconds }
+pub fn Entrance.has_signal(self) -> Bool { @red_seconds > 0 }
+
+pub fn Entrance.is_red(self, now: Size) -> Bool { now % signal_cycle < @red_seconds }
 
 // The queues are how many cars the driver can see in each lane.
 pub fn Entrance.lane_for(self, driver: Driver, inner_queue: Size, outer_queue: Size) -> Lane {

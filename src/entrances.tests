@@ -33,10 +33,10 @@ test "in a tie, only a driver turning left takes the inner lane" {
 
 test "each setting of the signal is red for longer, until it's taken away" {
   var entrance = Entrance(), red_in_a_minute = List<Int>()
-  for _ in 0..4 {
+  for _ in 0..5 {
     entrance.next_signal()
     red_in_a_minute.push(List.filled_by(60, now => entrance.is_red(now)).count(is_red => is_red))
   }
 
-  expect red_in_a_minute == [20, 30, 40, 0]
+  expect red_in_a_minute == [10, 20, 30, 40, 0]
 }

@@ -50,7 +50,7 @@ test "a bypass takes right turns only, and those on it finish when it's removed"
 
 test "a signal holds a car until it turns green" {
   var junction = Junction()
-  junction.entrance(:west).next_signal()
+  for _ in 0..2 { junction.entrance(:west).next_signal() }
   junction.send(platoon(1, :west, :right))
   _ = junction.run(8)
   expect junction.is_red(:west) and junction.queue(:west) == 1
