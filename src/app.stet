@@ -1,4 +1,5 @@
 // The state of the interface. This module knows nothing about how it's drawn.
+import ./roads { Road }
 import ./study { Study }
 
 // The traffic runs for `seconds` in each `beat` of real time.
@@ -16,7 +17,13 @@ const speeds = [
   Speed { beat: 50ms, seconds: 15 },
 ]
 
-pub type App { pub study: Study, pub is_paused: Bool = false, speed_index: Size = 2 }
+pub type App {
+  pub study: Study,
+  // The entrance that the keys change.
+  pub selected: Road = :south,
+  pub is_paused: Bool = false,
+  speed_index: Size = 2,
+}
 
 pub fn App.new(seed: Int) -> App { App { study: Study(seed) } }
 

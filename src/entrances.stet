@@ -29,6 +29,10 @@ pub fn Entrance.has_arrow(self, lane: Lane, turn: Turn) -> Bool {
   }
 }
 
+pub fn Entrance.arrows(self, lane: Lane) -> List<Turn> {
+  Turn.all.filter(turn => @has_arrow(lane, turn))
+}
+
 pub fn Entrance.repaint(edit self, turn: Turn) {
   @markings[Int(turn)] = match @marking(turn) {
     :inner => :both

@@ -5,10 +5,19 @@ import ./drivers { Nerve }
 import ./junction { Junction }
 import ./palette
 import ./plan { Point, Projection, center_of }
-import ./roads { Lane, Road, ring_cells }
+import ./roads { Lane, Road, destination, ring_cells }
+import ./wording
 
-pub fn draw(edit frame: Frame, site: Junction) {
-  draw_asphalt(edit frame)
+table pointing_to(road: Road) -> Str {
+  :north => "↑"
+  :east  => "→"
+  :south => "↓"
+  :west  => "←"
+}
+
+pub fn draw(edit frame: Frame, site: Junction, selected: Road) {
+  draw_asphalt(edit frame, site, selected)
+  for road in Road.all { draw_markings(edit frame, site, road, selected) }
   draw_legend(edit frame)
   for car in site.traffic.cars { draw_car(edit frame, car) }
 }
@@ -18,19 +27,30 @@ fn put(edit frame: Frame, point: Point, text: Str, style: Style, shift: Int = 0)
   frame.put(column + shift, row, text, style)
 }
 
-fn ground(point: Point) -> Color? {
+// A bypass that's been removed stays on the map until its last car is through.
+fn shows_bypass(site: Junction, road: Road) -> Bool {
+  site.entrance(road).has_bypass
+    or site.traffic.cars.any(car => car.place is :bypass(from, _) and from == road)
+}
+
+fn entrance_color(road: Road, selected: Road) -> Color {
+  if road == selected { palette.selected_asphalt } else { palette.asphalt }
+}
+
+fn ground(point: Point, site: Junction, selected: Road) -> Color? {
   match try plan.surface_at(point) {
-    :bypass(_) => none
-    else => palette.asphalt
+    :bypass(road) if not shows_bypass(site, road) => none
+    :approach(road) | :bypass(road) => entrance_color(road, selected)
+    :ring | :exit => palette.asphalt
   }
 }
 
-fn draw_asphalt(edit frame: Frame) {
+fn draw_asphalt(edit frame: Frame, site: Junction, selected: Road) {
   projection = Projection(frame.columns, frame.rows)
   for row in 0..frame.rows {
     for column in 0..frame.columns {
       (upper, lower) = projection.halves(column, row)
-      match (ground(upper), ground(lower)) {
+      match (ground(upper, site, selected), ground(lower, site, selected)) {
         (some(color), some(_)) => frame.put(column, row, " ", Style { background: color })
         (some(color), none) => frame.put(column, row, "▀", Style { color })
         (none, some(color)) => frame.put(column, row, "▄", Style { color })
@@ -45,6 +65,37 @@ fn draw_asphalt(edit frame: Frame) {
   }
 }
 
+// Each arrow points the way that its road lies on the map. The road's letter and its signal stand
+// between its entrance and its exit.
+fn draw_markings(edit frame: Frame, site: Junction, road: Road, selected: Road) {
+  entrance = site.entrance(road)
+  painted = Style { color: palette.paint, background: entrance_color(road, selected), bold: true }
+  for lane in Lane.all {
+    for index, turn in entrance.arrows(lane) {
+      point = center_of(:approach(road, lane, index + 1))
+      put(edit frame, point, pointing_to(destination(road, turn)), painted)
+    }
+  }
+
+  if entrance.has_bypass {
+    put(edit frame, center_of(:bypass(road, 1)), pointing_to(destination(road, :right)), painted)
+  }
+
+  sign = Style { bold: true, reverse: road == selected }
+  put(edit frame, plan.on_road(road, 0.0, 9.0), road.letter, sign)
+  if entrance.has_signal() {
+    (lamp, color) = if site.is_red(road) { ("●", Color.red) } else { ("○", Color.green) }
+    put(edit frame, plan.on_road(road, 0.0, 7.0), lamp, Style { color, bold: true })
+  }
+
+  if site.backlog(road) > 0 {
+    count = "+{wording.compact(site.backlog(road))}"
+    shift = if road is :north | :east { 2 - count.size } else { 0 }
+    beside = if shows_bypass(site, road) { 5.6 } else { 3.4 }
+    put(edit frame, plan.on_road(road, beside, 10.0), count, palette.heading, shift)
+  }
+}
+
 fn draw_legend(edit frame: Frame) {
   for index, nerve in Nerve.all {
     point = Point { x: 0.0, y: F64(index - 1) }
@@ -56,21 +107,12 @@ fn draw_legend(edit frame: Frame) {
 // letter is small, so that they can be picked out without color.
 fn draw_car(edit frame: Frame, car: Car) {
   (point, letter) = (center_of(car.place), car.driver.to().letter)
+  roof = if car.driver.nerve is :timid { "{letter.lower_ascii()} " } else { "{letter} " }
   body = Style { color: palette.ink, background: palette.of_nerve(car.driver.nerve) }
-  put(
-    edit frame,
-    point,
-    if car.driver.nerve is :timid { "{letter.lower_ascii()} " } else { "{letter} " },
-    body,
-  )
+  put(edit frame, point, roof, body)
   if car.extra_laps > 0 {
+    laps = if car.extra_laps > 9 { "+" } else { "{car.extra_laps}" }
     badge = Style { color: palette.paint, background: palette.alarm, bold: true }
-    put(
-      edit frame,
-      point,
-      if car.extra_laps > 9 { "+" } else { "{car.extra_laps}" },
-      badge,
-      shift: 1,
-    )
+    put(edit frame, point, laps, badge, shift: 1)
   }
 }

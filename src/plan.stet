@@ -54,11 +54,11 @@ pub type Surface = ring | approach(Road) | exit | bypass(Road)
 // A bypass has its place on the plan whether or not it's been built.
 pub fn surface_at(point: Point) -> Surface? {
   radius = point.x.hypot(point.y)
-  if radius < ring_radius(:inner) - 0.7 or max(point.x.abs(), point.y.abs()) > edge + 0.5 {
+  if radius < ring_radius(:inner) - 0.6 or max(point.x.abs(), point.y.abs()) > edge + 0.5 {
     return none
   }
 
-  if radius <= ring_radius(:outer) + 0.65 { return :ring }
+  if radius <= ring_radius(:outer) + 0.58 { return :ring }
 
   for road in Road.all {
     Point { x, y } = point.seen_from(road)

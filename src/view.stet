@@ -1,6 +1,7 @@
 // How the screen is laid out, and what each key does.
 import extra/term_ui as ui
 import ./app { App }
+import ./footer
 import ./map
 import ./palette
 import ./plan
@@ -21,6 +22,7 @@ pub fn show(edit app: App) {
     }
   })
 
+  change_entrances(edit app)
   run_clock(edit app)
   if ui.is_pressed(:char('q')) { ui.quit() }
 }
@@ -28,11 +30,14 @@ pub fn show(edit app: App) {
 fn screen(app: App, columns: Size, rows: Size) {
   map_columns = plan.columns_used(columns - side_columns, rows - footer_rows)
   ui.row(height: :fill, gap: 1, () => {
-    ui.canvas(width: :fixed(map_columns), (edit frame) => map.draw(edit frame, app.study.junction))
+    ui.canvas(width: :fixed(map_columns), (edit frame) => {
+      map.draw(edit frame, app.study.junction, app.selected)
+    })
+
     ui.column(width: :fill, () => side_panel(app))
   })
 
-  ui.column(height: :fixed(footer_rows), () => footer(app))
+  ui.column(height: :fixed(footer_rows), () => footer.show(app))
 }
 
 fn side_panel(app: App) {
@@ -43,8 +48,18 @@ fn side_panel(app: App) {
   })
 }
 
-fn footer(_app: App) {
-  ui.label("space pause  +- speed  q quit", style: palette.muted)
+fn change_entrances(edit app: App) {
+  if ui.is_pressed(:up) { app.selected = :north }
+  if ui.is_pressed(:right) { app.selected = :east }
+  if ui.is_pressed(:down) { app.selected = :south }
+  if ui.is_pressed(:left) { app.selected = :west }
+
+  road = app.selected
+  if ui.is_pressed(:char('l')) { app.study.apply(:repaint(road, :left)) }
+  if ui.is_pressed(:char('a')) { app.study.apply(:repaint(road, :ahead)) }
+  if ui.is_pressed(:char('r')) { app.study.apply(:repaint(road, :right)) }
+  if ui.is_pressed(:char('b')) { app.study.apply(:bypass(road)) }
+  if ui.is_pressed(:char('s')) { app.study.apply(:signal(road)) }
 }
 
 fn run_clock(edit app: App) {

@@ -1,4 +1,9 @@
 // A Session runs the view with no terminal.
+const up = "\x1b[A"
+const down = "\x1b[B"
+const right = "\x1b[C"
+const left = "\x1b[D"
+
 type Desk { app: App, session: ui.Session }
 
 fn Desk.new(columns: Int = 80, rows: Int = 24) -> Desk {
@@ -53,4 +58,20 @@ test "every car is on the map, with the road that it's bound for and its laps" {
 test "a screen of any size shows the junction or asks for more room" (columns: u8, rows: u8) {
   var desk = Desk(columns, rows)
   expect desk.press("").contains("Once More Around") == (columns >= 80 and rows >= 24)
+}
+
+test "the arrow keys pick a road, and the letters change only that one" {
+  (key, title, other) =
+    each((up, "North", down), (right, "East", up), (down, "South", left), (left, "West", right))
+  var desk = Desk()
+  screen = desk.press("{key}larbss")
+  expect screen.contains("{title}  l ←both  a ↑outer  r →inner  b bypass open  s red 10s in 30")
+  expect desk.press(other).contains("l ←inner  a ↑both  r →outer  b no bypass  s no signal")
+}
+
+test "the map shows new arrows, and the signal's color" {
+  var desk = Desk()
+  expect desk.press("").lines()[19].contains("← ↑")
+  expect desk.press("ll").lines()[19].contains("↑ ←")
+  expect desk.press("s").contains("●") and desk.press(".....").contains("○")
 }
