@@ -8,7 +8,13 @@ import ./roads { Road, Turn }
 
 pub fn show(app: App) {
   entrance_line(app.selected, app.study.junction.entrance(app.selected))
-  key_line("", [("←↑↓→", "road"), ("space", "pause"), ("+-", "speed"), ("q", "quit")])
+  key_line("", [
+    ("←↑↓→", "road"),
+    ("space", "pause"),
+    ("+-", "speed"),
+    ("n", "rerun"),
+    ("q", "quit"),
+  ])
 }
 
 fn entrance_line(road: Road, entrance: Entrance) {

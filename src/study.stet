@@ -6,14 +6,23 @@ import ./tally { Tally }
 
 pub type Change = repaint(Road, Turn) | bypass(Road) | signal(Road)
 
+// A period shorter than this many seconds isn't kept for comparison, so several quick changes are
+// compared, as one, with what came before them all.
+const shortest_period = 120
+
+// The time from one change to the next.
+pub data Period { seconds: Size = 0, tally: Tally = Tally() }
+
 pub type Study {
   pub readonly junction: Junction = Junction(),
   pub readonly demand: Demand = Demand.rush_hour(),
+  seed: Int,
   arrivals: Arrivals,
-  pub readonly current: Tally = Tally(),
+  pub readonly current: Period = Period {},
+  pub readonly previous: Period? = none,
 }
 
-pub fn Study.new(seed: Int) -> Study { Study { arrivals: Arrivals(seed) } }
+pub fn Study.new(seed: Int) -> Study { Study { seed, arrivals: Arrivals(seed) } }
 
 pub fn Study.apply(edit self, change: Change) {
   // No change moves a car, or takes one off the map.
@@ -24,6 +33,22 @@ pub fn Study.apply(edit self, change: Change) {
     :bypass(road) => @junction.entrance(road).toggle_bypass()
     :signal(road) => @junction.entrance(road).next_signal()
   }
+
+  @begin_period()
+}
+
+// Empties the roads, and sends the same drivers again from the start.
+pub fn Study.restart(edit self) {
+  entrances = @junction.entrances
+  @junction = Junction()
+  @junction.entrances = entrances
+  @arrivals = Arrivals(@seed)
+  @begin_period()
+}
+
+fn Study.begin_period(edit self) {
+  ended = replace(edit @current, Period {})
+  if ended.seconds >= shortest_period { @previous = ended }
 }
 
 pub fn Study.run(edit self, seconds: Size) {
@@ -31,5 +56,6 @@ pub fn Study.run(edit self, seconds: Size) {
 }
 
 fn Study.step(edit self) {
-  _ = @junction.step(@arrivals.next_second(@demand), edit @current)
+  _ = @junction.step(@arrivals.next_second(@demand), edit @current.tally)
+  @current.seconds += 1
 }

@@ -5,6 +5,7 @@ import ./footer
 import ./map
 import ./palette
 import ./plan
+import ./results
 import ./wording
 
 const side_columns = 38
@@ -46,6 +47,8 @@ fn side_panel(app: App) {
     ui.label("Once More Around", style: palette.heading, width: :fill)
     ui.label("{pace}  {wording.clock(app.study.junction.now)}")
   })
+
+  results.show(app.study)
 }
 
 fn change_entrances(edit app: App) {
@@ -66,6 +69,7 @@ fn run_clock(edit app: App) {
   if ui.is_pressed(:char(' ')) { app.is_paused = not app.is_paused }
   if ui.is_pressed(:char('+')) or ui.is_pressed(:char('=')) { app.speed_up() }
   if ui.is_pressed(:char('-')) { app.slow_down() }
+  if ui.is_pressed(:char('n')) { app.study.restart() }
   if ui.is_pressed(:char('.')) {
     app.is_paused = true
     app.study.run(1)

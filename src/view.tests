@@ -75,3 +75,25 @@ test "the map shows new arrows, and the signal's color" {
   expect desk.press("ll").lines()[19].contains("↑ ←")
   expect desk.press("s").contains("●") and desk.press(".....").contains("○")
 }
+
+// The numbers in the table's last row.
+fn totals(screen: Str) -> List<Text> {
+  (_, some(rest)) = screen.cut_text(" All ") else panic("there's no table")
+  rest.lines()[0].words().map(word => Text(word))
+}
+
+test "the table shows the counts, and a change moves its rates to the columns for what was" {
+  var desk = Desk()
+  desk.app.study.run(600)
+  counts = desk.app.study.current.tally.total
+  (delay, rate) = ("{counts.delay_per_car() else -1}", "{counts.laps_per_hundred() else -1}")
+  expect totals(desk.press(""))
+    == ["{counts.departures}", delay, "-", "{counts.extra_laps}", rate, "-"]
+  expect totals(desk.press("b")) == ["0", "-", delay, "0", "-", rate]
+}
+
+test "n empties the roads and resets the clock" {
+  var desk = Desk()
+  desk.app.study.run(60)
+  expect desk.press("n").contains("5×  0:00:00") and desk.app.study.junction.traffic.cars.is_empty()
+}

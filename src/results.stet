@@ -1,0 +1,56 @@
+// The table of delays and extra laps since the last change, beside those from before it.
+import extra/term_ui as ui
+import extra/tui { Run, Style }
+import ./drivers { Nerve }
+import ./palette
+import ./roads { Road }
+import ./study { Study }
+import ./tally { Counts, Tally }
+import ./wording
+
+const name_width = 7
+const number_width = 5
+
+pub fn show(experiment: Study) {
+  now = experiment.current.tally
+  before = experiment.previous?.tally else Tally()
+  period = "Last {wording.clock(experiment.current.seconds)}"
+  ui.label("{period.pad_end(14)}delay, s     extra laps", style: palette.heading)
+  ui.label("        cars /car  was  all /100  was", style: palette.muted)
+  for road in Road.all {
+    row(road.title, Style {}, now.of_road(road), before.of_road(road))
+  }
+
+  for nerve in Nerve.all {
+    style = Style { color: palette.of_nerve(nerve) }
+    row(nerve.title, style, now.of_nerve(nerve), before.of_nerve(nerve))
+  }
+
+  row("All", palette.heading, now.total, before.total)
+}
+
+fn row(name: Str, style: Style, now: Counts, before: Counts) {
+  start: List<Run> = [Run { text: name.pad_end(name_width), style }, number(now.departures)]
+  delay = compared(now.delay_per_car(), before.delay_per_car())
+  lap_rate = compared(now.laps_per_hundred(), before.laps_per_hundred())
+  ui.styled_text(start + delay + [number(now.extra_laps)] + lap_rate, wraps: false)
+}
+
+fn compared(now: Int?, before: Int?) -> List<Run> {
+  [number(now, Style { color: verdict(now, before) }), number(before, palette.muted)]
+}
+
+// Small differences are mostly chance, so they get no color.
+fn verdict(now: Int?, before: Int?) -> tui.Color {
+  (some(value), some(earlier)) = (now, before) else return :usual
+  if (value - earlier).abs() <= max(2, earlier / 5) { return :usual }
+  if value < earlier { :green } else { :red }
+}
+
+fn number(value: Int?, style: Style = Style {}) -> Run {
+  text = value.map(wording.compact) else "-"
+  Run { text: text.pad_start(number_width), style }
+}
+
+expect [79, 80, 120, 121].map(now => verdict(now, 100)) == [:green, :usual, :usual, :red]
+expect verdict(2, 0) == :usual and verdict(50, none) == :usual

@@ -1,0 +1,47 @@
+fn after_an_hour(changes: [Change]) -> Tally {
+  var experiment = Study(1)
+  for change in changes { experiment.apply(change) }
+  experiment.run(3600)
+  experiment.current.tally
+}
+
+fn delay(counts: Tally, road: Road) -> Int {
+  counts.of_road(road).delay_per_car() else panic("nobody got out")
+}
+
+test "at the start, the east is starved and timid drivers circle most" {
+  counts = after_an_hour([])
+  for road in [Road.north, :south, :west] { expect delay(counts, :east) > 2 * delay(counts, road) }
+  expect counts.of_nerve(:timid).extra_laps > 2 * counts.of_nerve(:bold).extra_laps
+}
+
+test "a signal on the south relieves the east, at the south's expense" {
+  (before, after) = (after_an_hour([]), after_an_hour([:signal(:south), :signal(:south)]))
+  expect delay(after, :east) < delay(before, :east) / 2
+  expect delay(after, :south) > delay(before, :south) * 3 / 2
+}
+
+test "a bypass or a second left arrow relieves the east too" {
+  change = each(Change.bypass(:east), Change.repaint(:east, :left))
+  expect delay(after_an_hour([change]), :east) < delay(after_an_hour([]), :east) * 3 / 4
+}
+
+test "several quick changes are compared with the period before the first" {
+  var experiment = Study(1)
+  experiment.run(120)
+  first = experiment.current
+  experiment.apply(:bypass(:east))
+  experiment.run(119)
+  experiment.apply(:signal(:south))
+  expect experiment.previous == first and experiment.current == Period {}
+}
+
+test "a restart keeps the markings, and brings the same drivers" {
+  var experiment = Study(1)
+  experiment.run(500)
+  experiment.apply(:bypass(:east))
+  experiment.restart()
+  experiment.run(3600)
+  expect experiment.current.tally == after_an_hour([:bypass(:east)])
+  expect experiment.previous?.seconds == 500
+}
