@@ -1,6 +1,7 @@
 // The colors that the map and the panels share.
 import extra/tui { Color, Style }
 import ./drivers { Nerve }
+import ./roads { Road }
 
 pub const asphalt = Color.numbered(237)
 pub const selected_asphalt = Color.numbered(60)
@@ -17,4 +18,11 @@ pub table of_nerve(nerve: Nerve) -> Color {
   :bold   => :numbered(214)
   :steady => :numbered(114)
   :timid  => :numbered(75)
+}
+
+pub table of_road(road: Road) -> Color {
+  :north => :numbered(141)
+  :east  => :numbered(174)
+  :south => :numbered(73)
+  :west  => :numbered(144)
 }

@@ -1,5 +1,6 @@
 // The student's experiment: a junction, the flows that feed it, and what has been measured.
 import ./demand { Arrivals, Demand }
+import ./history { History }
 import ./junction { Junction }
 import ./roads { Road, Turn }
 import ./tally { Tally }
@@ -20,6 +21,7 @@ pub type Study {
   arrivals: Arrivals,
   pub readonly current: Period = Period {},
   pub readonly previous: Period? = none,
+  pub readonly history: History = History(),
 }
 
 pub fn Study.new(seed: Int) -> Study { Study { seed, arrivals: Arrivals(seed) } }
@@ -34,6 +36,7 @@ pub fn Study.apply(edit self, change: Change) {
     :signal(road) => @junction.entrance(road).next_signal()
   }
 
+  @history.mark_change()
   @begin_period()
 }
 
@@ -42,6 +45,7 @@ pub fn Study.restart(edit self) {
   entrances = @junction.entrances
   @junction = Junction()
   @junction.entrances = entrances
+  @history = History()
   @arrivals = Arrivals(@seed)
   @begin_period()
 }
@@ -58,4 +62,5 @@ pub fn Study.run(edit self, seconds: Size) {
 fn Study.step(edit self) {
   _ = @junction.step(@arrivals.next_second(@demand), edit @current.tally)
   @current.seconds += 1
+  @history.record_second(road => @junction.queue(road))
 }

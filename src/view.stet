@@ -2,6 +2,7 @@
 import extra/term_ui as ui
 import ./app { App }
 import ./footer
+import ./graphs
 import ./map
 import ./palette
 import ./plan
@@ -48,6 +49,7 @@ fn side_panel(app: App) {
     ui.label("{pace}  {wording.clock(app.study.junction.now)}")
   })
 
+  graphs.show(app.study, app.selected)
   results.show(app.study)
 }
 

@@ -97,3 +97,13 @@ test "n empties the roads and resets the clock" {
   desk.app.study.run(60)
   expect desk.press("n").contains("5×  0:00:00") and desk.app.study.junction.traffic.cars.is_empty()
 }
+
+test "a long red light fills that road's graph, and the change is marked" {
+  var desk = Desk()
+  expect desk.press("ssssb").contains("←↑│↑→ bs")
+  desk.app.study.run(360)
+  lines = desk.press("").lines()
+  expect lines[6].contains("South   {desk.app.study.junction.queue(:south)}")
+  expect [2, 4, 6, 8].map(row => lines[row].contains("█")) == [false, false, true, false]
+  expect lines[10].char_list().find('▲') == 80 - 360 / 15
+}
