@@ -1,4 +1,5 @@
-// The state of the interface. This module knows nothing about how it's drawn.
+// The state of the interface.
+import ./flow_form { Form }
 import ./roads { Road }
 import ./study { Study }
 
@@ -21,6 +22,7 @@ pub type App {
   pub study: Study,
   // The entrance that the keys change.
   pub selected: Road = :south,
+  pub form: Form? = none,
   pub is_paused: Bool = false,
   speed_index: Size = 2,
 }

@@ -6,35 +6,45 @@ import ./entrances { Entrance, signal_cycle }
 import ./palette
 import ./roads { Road, Turn }
 
+type Keys = List<(Text, Text)>
+
+const main_keys: Keys = [
+  ("←↑↓→", "road"),
+  ("d", "flows"),
+  ("space", "pause"),
+  ("+-", "speed"),
+  ("n", "rerun"),
+  ("q", "quit"),
+]
+
+const form_keys: Keys = [
+  ("0-9", "type a flow"),
+  ("enter", "set it"),
+  ("←↑↓→", "move"),
+  ("d", "done"),
+  ("esc", "close"),
+]
+
 pub fn show(app: App) {
+  if app.form is not none { return key_line("Flows", form_keys) }
+
   entrance_line(app.selected, app.study.junction.entrance(app.selected))
-  key_line("", [
-    ("←↑↓→", "road"),
-    ("space", "pause"),
-    ("+-", "speed"),
-    ("n", "rerun"),
-    ("q", "quit"),
-  ])
+  key_line("", main_keys)
 }
 
 fn entrance_line(road: Road, entrance: Entrance) {
-  var keys: List<(Text, Text)> =
-    Turn.all.map(turn => (Text(turn.name[..1]), "{turn.arrow}{entrance.marking(turn).name}"))
+  var keys: Keys = []
+  for turn in Turn.all {
+    keys.push((turn.name[..1], "{turn.arrow}{entrance.marking(turn).name}"))
+  }
+
+  timing = "red {entrance.red_seconds}s in {signal_cycle}"
   keys.push(("b", if entrance.has_bypass { "bypass open" } else { "no bypass" }))
-  keys.push(
-    (
-      "s",
-      if entrance.has_signal() {
-        "red {entrance.red_seconds}s in {signal_cycle}"
-      } else {
-        "no signal"
-      },
-    )
-  )
+  keys.push(("s", if entrance.has_signal() { timing } else { "no signal" }))
   key_line(road.title, keys)
 }
 
-fn key_line(title: Str, keys: [(Text, Text)]) {
+fn key_line(title: Str, keys: Keys) {
   var runs = List<Run>()
   if not title.is_empty() {
     runs = [Run { text: title, style: Style { bold: true, reverse: true } }, Run { text: "  " }]

@@ -1,11 +1,11 @@
 // The student's experiment: a junction, the flows that feed it, and what has been measured.
-import ./demand { Arrivals, Demand }
+import ./demand { Arrivals, Demand, Flow }
 import ./history { History }
 import ./junction { Junction }
 import ./roads { Road, Turn }
 import ./tally { Tally }
 
-pub type Change = repaint(Road, Turn) | bypass(Road) | signal(Road)
+pub type Change = repaint(Road, Turn) | bypass(Road) | signal(Road) | flow(Road, Turn, Flow)
 
 // A period shorter than this many seconds isn't kept for comparison, so several quick changes are
 // compared, as one, with what came before them all.
@@ -34,6 +34,7 @@ pub fn Study.apply(edit self, change: Change) {
     :repaint(road, turn) => @junction.entrance(road).repaint(turn)
     :bypass(road) => @junction.entrance(road).toggle_bypass()
     :signal(road) => @junction.entrance(road).next_signal()
+    :flow(from, turn, flow) => @demand.set(from, turn, flow)
   }
 
   @history.mark_change()

@@ -1,6 +1,7 @@
 // How the screen is laid out, and what each key does.
 import extra/term_ui as ui
 import ./app { App }
+import ./flow_form { Form }
 import ./footer
 import ./graphs
 import ./map
@@ -10,6 +11,7 @@ import ./results
 import ./wording
 
 const side_columns = 38
+const table_rows = 10
 const footer_rows = 3
 const least_columns = plan.least_columns + side_columns
 const least_rows = plan.least_rows + footer_rows
@@ -24,7 +26,13 @@ pub fn show(edit app: App) {
     }
   })
 
-  change_entrances(edit app)
+  if edit app.form is some(form) {
+    if not form.handle_keys(edit app.study) { app.form = none }
+  } else {
+    change_entrances(edit app)
+    if ui.is_pressed(:char('d')) { app.form = Form(app.selected) }
+  }
+
   run_clock(edit app)
   if ui.is_pressed(:char('q')) { ui.quit() }
 }
@@ -50,7 +58,9 @@ fn side_panel(app: App) {
   })
 
   graphs.show(app.study, app.selected)
-  results.show(app.study)
+  ui.column(height: :fixed(table_rows), () => {
+    if app.form is some(form) { form.show(app.study.demand) } else { results.show(app.study) }
+  })
 }
 
 fn change_entrances(edit app: App) {

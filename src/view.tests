@@ -1,4 +1,6 @@
 // A Session runs the view with no terminal.
+import ./roads { Road, Turn }
+
 const up = "\x1b[A"
 const down = "\x1b[B"
 const right = "\x1b[C"
@@ -106,4 +108,31 @@ test "a long red light fills that road's graph, and the change is marked" {
   expect lines[6].contains("South   {desk.app.study.junction.queue(:south)}")
   expect [2, 4, 6, 8].map(row => lines[row].contains("█")) == [false, false, true, false]
   expect lines[10].char_list().find('▲') == 80 - 360 / 15
+}
+
+fn Desk.flows(self) -> List<Int> {
+  Road.all.flat_map(from => Turn.all.map(turn => Int(@app.study.demand.flow(from, turn))))
+}
+
+test "all twelve flows can be typed in a row, while the traffic runs" {
+  var desk = Desk()
+  _ = desk.press("{up}d0\r1\r2\r3\r4\r5\r6\r7\r8\r9\r0000010\r3600\r")
+  expect desk.flows() == [0, 1, 2, 3, 4, 5, 6, 7, 8, 9, 10, 3600]
+  screen = desk.wait(1s)
+  expect screen.contains("West     9 to N   10 to E 3600 to S") and screen.contains("0:00:05")
+}
+
+test "moving or finishing sets a flow, Backspace corrects it and Escape drops it" {
+  var desk = Desk(), expected = desk.flows()
+  _ = desk.press("d19\x7f{up}2{left}3{down}{right}{right}4d")
+  (expected[6], expected[3], expected[2], expected[7]) = (1, 2, 3, 4)
+  expect desk.flows() == expected
+  expect desk.press("d77\x1b").contains("extra laps") and desk.flows() == expected
+}
+
+test "a flow that's too large is refused, and the form stays open" {
+  var desk = Desk()
+  before = desk.flows()
+  screen = desk.press("d" + each("3601", "10000", "9999999999999999999999") + each("\r", "d"))
+  expect screen.contains("Not set: a flow is 0 to 3600.") and desk.flows() == before
 }
