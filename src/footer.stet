@@ -25,7 +25,17 @@ const form_keys: Keys = [
   ("esc", "close"),
 ]
 
+const trail_keys: Keys = [
+  ("t", "trail a driver from this road"),
+  ("w", "trail the one who's worst off"),
+]
+
 pub fn show(app: App) {
+  match app.study.followed {
+    some(followed) => ui.label(followed.describe(app.study.junction), Style { color: :yellow })
+    none => key_line("", if app.form is none { trail_keys } else { [] })
+  }
+
   if app.form is not none { return key_line("Flows", form_keys) }
 
   entrance_line(app.selected, app.study.junction.entrance(app.selected))

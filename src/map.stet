@@ -5,7 +5,7 @@ import ./drivers { Nerve }
 import ./junction { Junction }
 import ./palette
 import ./plan { Point, Projection, center_of }
-import ./roads { Lane, Road, destination, ring_cells }
+import ./roads { Lane, Place, Road, destination, ring_cells }
 import ./wording
 
 table pointing_to(road: Road) -> Str {
@@ -15,11 +15,12 @@ table pointing_to(road: Road) -> Str {
   :west  => "←"
 }
 
-pub fn draw(edit frame: Frame, site: Junction, selected: Road) {
+pub fn draw(edit frame: Frame, site: Junction, selected: Road, followed: Car?) {
   draw_asphalt(edit frame, site, selected)
   for road in Road.all { draw_markings(edit frame, site, road, selected) }
   draw_legend(edit frame)
-  for car in site.traffic.cars { draw_car(edit frame, car) }
+  if followed is some(car) { draw_trail(edit frame, car) }
+  for car in site.traffic.cars { draw_car(edit frame, car, followed?.driver == car.driver) }
 }
 
 fn put(edit frame: Frame, point: Point, text: Str, style: Style, shift: Int = 0) {
@@ -103,12 +104,23 @@ fn draw_legend(edit frame: Frame) {
   }
 }
 
+// The trail changes color where the driver first missed their exit.
+fn draw_trail(edit frame: Frame, car: Car) {
+  past_exit = Place.ring(:inner, (car.driver.to().exit_cell + 1) % ring_cells)
+  var style = Style { color: palette.trail, background: palette.asphalt, bold: true }
+  for place in car.trail + [car.place] {
+    if place == past_exit { style.color = palette.lapped_trail }
+    put(edit frame, center_of(place), "◆", style)
+  }
+}
+
 // A car shows the road that it's bound for, and its extra laps if it has any. A timid driver's
 // letter is small, so that they can be picked out without color.
-fn draw_car(edit frame: Frame, car: Car) {
+fn draw_car(edit frame: Frame, car: Car, is_followed: Bool) {
   (point, letter) = (center_of(car.place), car.driver.to().letter)
   roof = if car.driver.nerve is :timid { "{letter.lower_ascii()} " } else { "{letter} " }
-  body = Style { color: palette.ink, background: palette.of_nerve(car.driver.nerve) }
+  background = if is_followed { palette.trail } else { palette.of_nerve(car.driver.nerve) }
+  body = Style { color: palette.ink, background, bold: is_followed, underline: is_followed }
   put(edit frame, point, roof, body)
   if car.extra_laps > 0 {
     laps = if car.extra_laps > 9 { "+" } else { "{car.extra_laps}" }

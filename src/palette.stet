@@ -8,6 +8,8 @@ pub const selected_asphalt = Color.numbered(60)
 pub const paint = Color.numbered(255)
 pub const faded_paint = Color.numbered(243)
 pub const ink = Color.numbered(16)
+pub const trail = Color.numbered(227)
+pub const lapped_trail = Color.numbered(203)
 pub const alarm = Color.numbered(160)
 
 pub const heading = Style { bold: true }

@@ -4,6 +4,7 @@ import ./history { History }
 import ./junction { Junction }
 import ./roads { Road, Turn }
 import ./tally { Tally }
+import ./trails { Followed }
 
 pub type Change = repaint(Road, Turn) | bypass(Road) | signal(Road) | flow(Road, Turn, Flow)
 
@@ -22,6 +23,7 @@ pub type Study {
   pub readonly current: Period = Period {},
   pub readonly previous: Period? = none,
   pub readonly history: History = History(),
+  pub followed: Followed? = none,
 }
 
 pub fn Study.new(seed: Int) -> Study { Study { seed, arrivals: Arrivals(seed) } }
@@ -47,6 +49,7 @@ pub fn Study.restart(edit self) {
   @junction = Junction()
   @junction.entrances = entrances
   @history = History()
+  @followed = none
   @arrivals = Arrivals(@seed)
   @begin_period()
 }
@@ -64,4 +67,5 @@ fn Study.step(edit self) {
   _ = @junction.step(@arrivals.next_second(@demand), edit @current.tally)
   @current.seconds += 1
   @history.record_second(road => @junction.queue(road))
+  if edit @followed is some(followed) { followed.catch_up(@junction.traffic.cars) }
 }

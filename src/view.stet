@@ -8,6 +8,7 @@ import ./map
 import ./palette
 import ./plan
 import ./results
+import ./trails
 import ./wording
 
 const side_columns = 38
@@ -30,6 +31,7 @@ pub fn show(edit app: App) {
     if not form.handle_keys(edit app.study) { app.form = none }
   } else {
     change_entrances(edit app)
+    choose_trail(edit app)
     if ui.is_pressed(:char('d')) { app.form = Form(app.selected) }
   }
 
@@ -41,7 +43,7 @@ fn screen(app: App, columns: Size, rows: Size) {
   map_columns = plan.columns_used(columns - side_columns, rows - footer_rows)
   ui.row(height: :fill, gap: 1, () => {
     ui.canvas(width: :fixed(map_columns), (edit frame) => {
-      map.draw(edit frame, app.study.junction, app.selected)
+      map.draw(edit frame, app.study.junction, app.selected, app.study.followed?.car)
     })
 
     ui.column(width: :fill, () => side_panel(app))
@@ -75,6 +77,17 @@ fn change_entrances(edit app: App) {
   if ui.is_pressed(:char('r')) { app.study.apply(:repaint(road, :right)) }
   if ui.is_pressed(:char('b')) { app.study.apply(:bypass(road)) }
   if ui.is_pressed(:char('s')) { app.study.apply(:signal(road)) }
+}
+
+fn choose_trail(edit app: App) {
+  edit experiment = app.study
+  all = experiment.junction.traffic.cars
+  if ui.is_pressed(:char('t')) {
+    experiment.followed = trails.next_from(app.selected, all, experiment.followed)
+  }
+
+  if ui.is_pressed(:char('w')) { experiment.followed = trails.worst_off(all) }
+  if ui.is_pressed(:escape) { experiment.followed = none }
 }
 
 fn run_clock(edit app: App) {

@@ -136,3 +136,13 @@ test "a flow that's too large is refused, and the form stays open" {
   screen = desk.press("d" + each("3601", "10000", "9999999999999999999999") + each("\r", "d"))
   expect screen.contains("Not set: a flow is 0 to 3600.") and desk.flows() == before
 }
+
+test "a trail stays on the map after its driver has gone, until it's put away" {
+  var desk = Desk()
+  desk.app.study.run(100)
+  expect desk.press(each("t", "w")).contains("s gap: ")
+  desk.app.study.run(300)
+  screen = desk.press("")
+  expect screen.contains("lost, gone") and screen.count("◆") >= 5
+  expect not desk.press(each("\x1b", "n")).contains("◆")
+}

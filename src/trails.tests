@@ -1,0 +1,47 @@
+import ./drivers { Driver }
+import ./tally { Tally }
+
+const timid = Driver { number: 1, from: :north, turn: :left, nerve: :timid, gap: 5 }
+
+// This driver pulls out just behind the timid one, and stays there as far as their exit.
+const bold = Driver { number: 2, from: :west, turn: :ahead, nerve: :bold, gap: 1 }
+
+fn run_second(edit site: Junction) {
+  var counts = Tally(), arriving = List<Driver>()
+  if site.now == 0 { arriving.push(timid) }
+  if site.now == 7 { arriving.push(bold) }
+  _ = site.step(arriving, edit counts)
+}
+
+test "a driver is followed once more around, and out" {
+  var site = Junction(), story = List<Text>()
+  run_second(edit site)
+  var followed = worst_off(site.traffic.cars) else panic("there's no car")
+  for _ in 0..60 {
+    run_second(edit site)
+    followed.catch_up(site.traffic.cars)
+    story.push(followed.activity(site))
+    if site.now == 25 {
+      expect site.traffic.cars.size == 2 and worst_off(site.traffic.cars) == followed
+    }
+  }
+
+  story.dedup()
+  expect story[..4] == ["approaching", "giving way", "on the inner lane", "can't get across"]
+  expect story[4..] == ["on the inner lane", "on the outer lane", "leaving", "gone"]
+  expect followed.describe(site) == "#1 N→E timid, needs a 5s gap: 1 extra lap, 24s lost, gone"
+}
+
+test "each of a road's cars is offered in turn" {
+  var site = Junction(), counts = Tally(), current: Followed? = none
+  for number in 3..=5 {
+    _ = site.step([Driver { ..timid, number }, bold], edit counts)
+  }
+
+  for number in [5, 4, 3, 5] {
+    current = next_from(:north, site.traffic.cars, current)
+    expect current?.car.driver.number == number
+  }
+
+  expect next_from(:east, site.traffic.cars, current) is none and worst_off([]) is none
+}
