@@ -45,11 +45,11 @@ pub fn show(app: App) {
 fn entrance_line(road: Road, entrance: Entrance) {
   var keys: Keys = []
   for turn in Turn.all {
-    keys.push((turn.name[..1], "{turn.arrow}{entrance.marking(turn).name}"))
+    keys.push((turn.name[..1], "{turn.name}: {entrance.marking(turn).name}"))
   }
 
-  timing = "red {entrance.red_seconds}s in {signal_cycle}"
-  keys.push(("b", if entrance.has_bypass { "bypass open" } else { "no bypass" }))
+  timing = "red {entrance.red_seconds}/{signal_cycle}"
+  keys.push(("b", if entrance.has_bypass { "bypass on" } else { "no bypass" }))
   keys.push(("s", if entrance.has_signal() { timing } else { "no signal" }))
   key_line(road.title, keys)
 }

@@ -19,7 +19,7 @@ pub fn draw(edit frame: Frame, site: Junction, selected: Road, followed: Car?) {
   draw_asphalt(edit frame, site, selected)
   for road in Road.all { draw_markings(edit frame, site, road, selected) }
   draw_legend(edit frame)
-  if followed is some(car) { draw_trail(edit frame, car) }
+  if followed is some(car) { draw_trail(edit frame, car, selected) }
   for car in site.traffic.cars { draw_car(edit frame, car, followed?.driver == car.driver) }
 }
 
@@ -105,12 +105,17 @@ fn draw_legend(edit frame: Frame) {
 }
 
 // The trail changes color where the driver first missed their exit.
-fn draw_trail(edit frame: Frame, car: Car) {
+fn draw_trail(edit frame: Frame, car: Car, selected: Road) {
   past_exit = Place.ring(:inner, (car.driver.to().exit_cell + 1) % ring_cells)
-  var style = Style { color: palette.trail, background: palette.asphalt, bold: true }
+  var color = palette.trail
   for place in car.trail + [car.place] {
-    if place == past_exit { style.color = palette.lapped_trail }
-    put(edit frame, center_of(place), "◆", style)
+    if place == past_exit { color = palette.lapped_trail }
+    background = match place {
+      :approach(road, _, _) | :bypass(road, _) => entrance_color(road, selected)
+      :ring(_, _) | :exit(_, _) => palette.asphalt
+    }
+
+    put(edit frame, center_of(place), "◆", Style { color, background, bold: true })
   }
 }
 

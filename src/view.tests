@@ -67,8 +67,10 @@ test "the arrow keys pick a road, and the letters change only that one" {
     each((up, "North", down), (right, "East", up), (down, "South", left), (left, "West", right))
   var desk = Desk()
   screen = desk.press("{key}larbss")
-  expect screen.contains("{title}  l ←both  a ↑outer  r →inner  b bypass open  s red 10s in 30")
-  expect desk.press(other).contains("l ←inner  a ↑both  r →outer  b no bypass  s no signal")
+  expect screen.contains("{title}  l left: both  a ahead: outer  r right: inner")
+  expect screen.contains("b bypass on  s red 10/30")
+  expect desk.press(other)
+    .contains("l left: inner  a ahead: both  r right: outer  b no bypass  s no signal")
 }
 
 test "the map shows new arrows, and the signal's color" {
