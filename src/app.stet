@@ -23,6 +23,7 @@ pub type App {
   // The entrance that the keys change.
   pub selected: Road = :south,
   pub form: Form? = none,
+  pub shows_help: Bool = false,
   pub is_paused: Bool = false,
   speed_index: Size = 2,
 }

@@ -14,6 +14,7 @@ const main_keys: Keys = [
   ("space", "pause"),
   ("+-", "speed"),
   ("n", "rerun"),
+  ("?", "help"),
   ("q", "quit"),
 ]
 

@@ -4,6 +4,7 @@ import ./app { App }
 import ./flow_form { Form }
 import ./footer
 import ./graphs
+import ./help
 import ./map
 import ./palette
 import ./plan
@@ -37,6 +38,8 @@ pub fn show(edit app: App) {
 
   run_clock(edit app)
   if ui.is_pressed(:char('q')) { ui.quit() }
+  if ui.is_pressed(:char('?')) { app.shows_help = true }
+  if app.shows_help { app.shows_help = help.show() }
 }
 
 fn screen(app: App, columns: Size, rows: Size) {
@@ -100,5 +103,6 @@ fn run_clock(edit app: App) {
     app.study.run(1)
   }
 
-  if not app.is_paused and ui.every("beat", app.speed().beat) { app.study.run(app.speed().seconds) }
+  is_running = not app.is_paused and not app.shows_help
+  if is_running and ui.every("beat", app.speed().beat) { app.study.run(app.speed().seconds) }
 }

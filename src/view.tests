@@ -148,3 +148,28 @@ test "a trail stays on the map after its driver has gone, until it's put away" {
   expect screen.contains("lost, gone") and screen.count("◆") >= 5
   expect not desk.press(each("\x1b", "n")).contains("◆")
 }
+
+test "the help fits the smallest screen, and the traffic waits for it" {
+  var desk = Desk()
+  _ = desk.press("?")
+  screen = desk.wait(1s)
+  expect screen.contains("from before the change.") and not screen.contains("…")
+  expect not desk.press(each("?", "\x1b")).contains("Help") and desk.app.study.junction.now == 0
+}
+
+test "no keys upset the program, or cut off a line" (choices: [u8; 16]) {
+  var desk = Desk()
+  for choice in choices {
+    events = desk.session.active_events().filter(event => event != :key(:char('q'), :plain))
+    desk.session.send_event(events[choice % events.size])
+    desk.app.study.run(20)
+    expect not desk.press("").contains("…")
+  }
+}
+
+test "nothing is cut off after ten hours of the greatest flows" {
+  var desk = Desk()
+  _ = desk.press("d" + "3600\r".repeat(12) + "d")
+  desk.app.study.run(36_000)
+  for _ in 0..12 { expect not desk.press("t").contains("…") }
+}

@@ -1,6 +1,6 @@
 // Types into the built program, PROGRAM, on a terminal of its own, and checks what it draws.
 //
-// Keep this to starting, a key or two and quitting. Test whole screens with a ui.Session.
+// Whole screens are tested in src/view.tests.
 import exec
 import net
 import settings
@@ -32,6 +32,15 @@ fn main() {
   wait_for(terminal, edit screen, "5×")
   terminal.add("+".bytes)
   wait_for(terminal, edit screen, "10×")
+
+  // The greatest flow between every pair of roads, for twenty minutes at top speed.
+  flows = "3600\r".repeat(12)
+  terminal.add("d{flows}".bytes)
+  wait_for(terminal, edit screen, "West  3600 to N 3600 to E 3600 to S")
+  terminal.add("d+++".bytes)
+  wait_for(terminal, edit screen, "300×  0:2")
+  terminal.add("w".bytes)
+  wait_for(terminal, edit screen, "s lost")
   terminal.add("q".bytes)
 
   // Read to the end, since it can't end while the terminal's buffer is full.
