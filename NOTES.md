@@ -15,3 +15,27 @@
 4. Every extra lap is counted.
 5. No car vanishes or is stranded, whatever is repainted while it's on the road.
 6. Nobody enters on a red light.
+
+## Other rules
+- A car covers one cell in a second, and the ring has 24 cells in each lane. The ring never stops.
+- A quarter of drivers are bold and need 1 clear cell behind, half are steady and need 2 or 3, and a
+  quarter are timid and need 4 or 5. All need one clear cell in front. Nobody gets bolder by waiting.
+- A driver at the line doesn't trust a car on the ring to turn off until it has.
+- Within a second, drivers take turns: lane changes come before entries, and the car that came onto
+  the map first goes first. So a bolder driver may pull in close behind one who has just moved.
+- A driver on the inner lane tries to move out only after the exit before their own, on every lap.
+- Where both lanes have their arrow, a driver takes the one with fewer cars. A timid one counts the
+  inner lane as two cars longer. In a tie, only a left turn takes the inner lane.
+- Every turn always has an arrow in some lane. A car keeps its lane or bypass once it's in it.
+- Beyond the map, a road has one lane, so a driver whose lane is full holds up all those behind.
+- With a bypass open, every right turn uses it. It has its own lane out, so it needs no gap.
+- A signal is red for the first 5, 10, 15 or 20 seconds of every 30. All signals keep the same time.
+- A flow is 0 to 3,600 cars an hour, which is a car every second. More is refused. Cars arrive at
+  random, and the same seed and flows bring the same drivers.
+- Delay is the time spent standing still, plus 24 seconds for each extra lap. The table counts both
+  as they happen, for cars that haven't left too, and divides by the cars that have.
+- A period of under two simulated minutes doesn't replace the "was" figures.
+- A figure turns green or red when it differs from "was" by more than a fifth, and by more than 2.
+- A column of a graph is the longest queue in 15 seconds.
+- The driver who's worst off has the most extra laps, and then the most delay, of those on the map.
+- The traffic waits while the help is open. Nothing is saved on quitting.
