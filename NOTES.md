@@ -33,7 +33,8 @@
 - A flow is 0 to 3,600 cars an hour, which is a car every second. More is refused. Cars arrive at
   random, and the same seed and flows bring the same drivers.
 - Delay is the time spent standing still, plus 24 seconds for each extra lap. The table counts both
-  as they happen, for cars that haven't left too, and divides by the cars that have.
+  as they happen, for cars that haven't left too. Delay is divided by the cars that came or those
+  that left, whichever are more, and laps by those that left.
 - A period of under two simulated minutes doesn't replace the "was" figures.
 - A figure turns green or red when it differs from "was" by more than a fifth, and by more than 2.
 - A column of a graph is the longest queue in 15 seconds.

@@ -23,8 +23,8 @@ so a driver who finds no gap to move out goes once more around.
 | ?, q | Shows the help, quits |
 
 The graphs show each entrance's queue, with ▲ at your changes. The table counts since the last
-change, by the road that drivers came from and by nerve: the cars that got out, the seconds lost for
-each, and the extra laps, in all and for every 100 cars. "was" is the same figure before the change.
+change, by the road that drivers came from and by nerve: the cars that got out, the seconds lost per
+car, and the extra laps, in all and for every 100 cars. "was" is the same figure before the change.
 
 **Something to try.** The east starts out starved by the stream from the south. Speed up, and let
 an hour pass on the clock. Then pause, press `s` `s` `n` to put a signal on the south, and run the
@@ -35,12 +35,12 @@ hour again. The east's delay falls by more than half, and the south pays for it.
 For any flows, and any changes made while the traffic runs:
 - Two cars never share a cell.
 - A driver enters the ring or changes lanes only with their own gap clear in each lane that they
-  join or cross. A driver who looks for a gap and has one takes it.
-- A car leaves only by its intended exit.
+  join or cross. A driver who looks for a gap and has one takes it. When they look is only tested.
+- A car leaves only by its intended exit. Which road each turn leads to is only tested.
 - A car's extra laps account for all that it drives on the ring beyond the shortest way, and each
   second adds every new lap to the total.
-- The number of cars in the junction changes only by those that arrive and leave.
-- The lane that a driver picks has the arrow for their turn, and a change never moves a car.
+- In each second, the number of cars in the junction changes only by those that arrive and leave.
+- The lane that a driver picks has the arrow for their turn, and repainting never moves a car.
 - Nobody enters from a road that's held at red. Which roads are held, and when, is only tested.
 
 These say nothing of a run that crashes. Indexes and sums are checked at run time.

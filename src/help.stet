@@ -16,7 +16,7 @@ const page = """
   n       empty the roads, and rerun the same drivers
 
   The table counts since your last change, which is ▲ under the graphs.
-  "cars" got out, "/car" is the seconds lost for each, "all" is the extra
+  "cars" got out, "/car" is the seconds lost per car, "all" is the extra
   laps, "/100" is those for 100 cars, and "was" is from before the change.
   """
 

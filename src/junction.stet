@@ -49,7 +49,7 @@ pub fn Junction.step(edit self, arriving: [Driver], edit counts: Tally) -> List<
   outcome = @traffic.step(Road.all.filter(road => @is_red(road)))
   for driver in arriving { @join_backlog(driver) }
   for road in Road.all { @admit_next(road) }
-  counts.record(outcome)
+  counts.record(arriving, outcome)
   @count_stopped(edit counts)
   outcome.departed
 }
@@ -86,6 +86,7 @@ fn Junction.admit_next(edit self, road: Road) {
 
 fn Junction.start_for(self, driver: Driver) -> Place {
   claim is_start(driver, result)
+  claim if result is :approach(from, chosen, _) { @entrance(from).has_arrow(chosen, driver.turn) }
 
   road = driver.from
   if @entrance(road).has_bypass and driver.turn is :right { return :bypass(road, 0) }

@@ -94,6 +94,7 @@ fn check_gap(occupied: Set<Place>, car: Car, lane: Lane, cell: Int, later: [Plac
 fn Observer.counts(self, is_included: fn(Driver) -> Bool) -> Counts {
   records = @gone.filter(record => is_included(record.driver))
   Counts {
+    arrivals: records.size,
     departures: records.size,
     seconds_stopped: records.sum(record => record.stood),
     extra_laps: records.sum(record => record.laps),

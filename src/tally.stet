@@ -4,17 +4,23 @@ import ./drivers { Driver, Nerve }
 import ./roads { Road, ring_cells }
 import ./traffic { Outcome }
 
-pub data Counts { departures: Size = 0, seconds_stopped: Size = 0, extra_laps: Size = 0 }
+pub data Counts {
+  arrivals: Size = 0,
+  departures: Size = 0,
+  seconds_stopped: Size = 0,
+  extra_laps: Size = 0,
+}
 
 pub fn Counts.delay(self) -> Int { @seconds_stopped + @extra_laps * ring_cells }
 
-// Seconds lost for each car that got out. It's none if no car did.
-pub fn Counts.delay_per_car(self) -> Int? { @per_departure(@delay()) }
+// Seconds lost for each car. While a queue grows, the loss is shared among those who came, and not
+// the few who got out. While it drains, it's shared among those who left.
+pub fn Counts.delay_per_car(self) -> Int? { share(@delay(), max(@arrivals, @departures)) }
 
-pub fn Counts.laps_per_hundred(self) -> Int? { @per_departure(@extra_laps * 100) }
+pub fn Counts.laps_per_hundred(self) -> Int? { share(@extra_laps * 100, @departures) }
 
-fn Counts.per_departure(self, amount: Int) -> Int? {
-  if @departures == 0 { none } else { (amount + @departures / 2) / @departures }
+fn share(amount: Int, cars: Size) -> Int? {
+  if cars == 0 { none } else { (amount + cars / 2) / cars }
 }
 
 pub type Tally {
@@ -30,9 +36,10 @@ pub fn Tally.of_road(self, road: Road) -> Counts { @by_road[Int(road)] }
 
 pub fn Tally.of_nerve(self, nerve: Nerve) -> Counts { @by_nerve[Int(nerve)] }
 
-pub fn Tally.record(edit self, outcome: Outcome) {
+pub fn Tally.record(edit self, arriving: [Driver], outcome: Outcome) {
   claim @total.extra_laps == old @total.extra_laps + outcome.missed_exit.size
 
+  for driver in arriving { @add(driver.from, driver.nerve, Counts { arrivals: 1 }) }
   for car in outcome.departed {
     @add(car.driver.from, car.driver.nerve, Counts { departures: 1 })
   }
@@ -52,13 +59,18 @@ fn Tally.add(edit self, from: Road, nerve: Nerve, more: Counts) {
 }
 
 fn Counts.add(edit self, more: Counts) {
+  @arrivals += more.arrivals
   @departures += more.departures
   @seconds_stopped += more.seconds_stopped
   @extra_laps += more.extra_laps
 }
 
-test "rates are rounded to the nearest, and there are none until a car gets out" {
+test "rates are rounded to the nearest, and there are none without cars" {
   counts = Counts { departures: 3, seconds_stopped: 2, extra_laps: 2 }
   expect counts.delay_per_car() == 17 and counts.laps_per_hundred() == 67
   expect Counts { seconds_stopped: 9 }.delay_per_car() is none
+}
+
+test "a road that nobody gets out of still shows its delay" {
+  expect Counts { arrivals: 10, seconds_stopped: 900 }.delay_per_car() == 90
 }

@@ -2,7 +2,6 @@
 import ./cars { Car }
 import ./junction { Junction }
 import ./roads { Road }
-import ./wording { compact }
 
 pub data Followed { car: Car, has_left: Bool = false }
 
@@ -33,7 +32,7 @@ pub fn Followed.describe(self, site: Junction) -> Text {
   driver = @car.driver
   who = "#{driver.number} {driver.from.letter}→{driver.to().letter} {driver.nerve.name}"
   laps = @car.extra_laps.with_noun("extra lap", "extra laps")
-  "{who}, needs a {driver.gap}s gap: {laps}, {compact(@car.delay())}s lost, {@activity(site)}"
+  "{who}, needs a {driver.gap}s gap: {laps}, {@car.delay()}s lost, {@activity(site)}"
 }
 
 fn Followed.activity(self, site: Junction) -> Text {
