@@ -36,6 +36,10 @@ spec fn Junction.population(self) -> Int {
   @traffic.cars.size + @backlogs[0].size + @backlogs[1].size + @backlogs[2].size + @backlogs[3].size
 }
 
+pub spec fn Junction.is_same_but_for_entrances(self, other: Junction) -> Bool {
+  identical(self, Junction { ..other, entrances: @entrances })
+}
+
 // Runs one second, and returns the cars that left in it.
 pub fn Junction.step(edit self, arriving: [Driver], edit counts: Tally) -> List<Car> {
   // No car vanishes, and none appears from nowhere.

@@ -1,62 +1,144 @@
 // An observer on a bridge, who sees only where each car is from one second to the next. They check
-// the spec's rules and keep their own counts, while the junction is changed at random.
+// the spec's rules and keep their own counts, while a student changes things at random.
 import ./cars { Car }
-import ./demand { Arrivals, Demand, Flow }
+import ./demand { Arrivals, Demand }
 import ./drivers { Driver, Nerve }
 import ./junction { Junction }
 import ./roads { Lane, Place, Road, Turn }
-import ./tally { Counts, Tally }
-
-type Change = repaint(Road, Turn) | bypass(Road) | signal(Road) | flow(Road, Turn, Flow)
+import ./study { Change, Period, Study }
+import ./tally { Counts }
 
 // `place` is none while the car is beyond the map.
 type Record { driver: Driver, place: Place? = none, stood: Size = 0, laps: Size = 0 }
 
-type Observer { present: Map<Int, Record> = Map(), gone: List<Record> = [] }
+type Event = came | stood | lapped | left
 
-fn Observer.watch_second(edit self, edit site: Junction, arriving: [Driver], edit counts: Tally) {
-  for driver in arriving { @present[driver.number] = Record { driver } }
-  for car in site.step(arriving, edit counts) { @see_off(car) }
+// The observer's own table, for the time between two changes.
+type Sheet { seconds: Size = 0, marks: [[[Size; 4]; 3]; 4] = [[[0; 4]; 3]; 4] }
 
-  occupied = Set.of(site.traffic.cars.map(car => car.place))
-  expect occupied.size == site.traffic.cars.size
+fn Sheet.mark(edit self, driver: Driver, event: Event) {
+  @marks[Int(driver.from)][Int(driver.nerve)][Int(event)] += 1
+}
 
-  for car in site.traffic.cars {
-    edit record = @present.get(car.driver.number) else panic("a car came from nowhere")
-    if record.place is some(before) {
-      check_move(site, occupied, before, car)
-      if before == car.place { record.stood += 1 }
-      if before is :ring(_, cell)
-          and cell == car.driver.to().exit_cell
-          and car.place is :ring(_, _) {
-        record.laps += 1
-      }
-    }
+fn Sheet.counts(self, from: [Road], nerves: [Nerve]) -> Counts {
+  totals = Event.all.map(event => {
+    from.sum(road => nerves.sum(nerve => @marks[Int(road)][Int(nerve)][Int(event)]))
+  })
 
-    record.place = car.place
+  [came, stood, lapped, left] = totals else panic("there are four events")
+  Counts { arrivals: came, departures: left, seconds_stopped: stood, extra_laps: lapped }
+}
+
+fn Sheet.check(self, period: Period) {
+  expect period.seconds == @seconds
+  expect period.tally.total == @counts(Road.all, Nerve.all)
+  for road in Road.all {
+    expect period.tally.of_road(road) == @counts([road], Nerve.all)
   }
 
-  for _, edit record in @present {
-    if record.place is none { record.stood += 1 }
+  for nerve in Nerve.all {
+    expect period.tally.of_nerve(nerve) == @counts(Road.all, [nerve])
   }
 }
 
-fn Observer.see_off(edit self, car: Car) {
-  record = @present.swap_remove(car.driver.number) else panic("a car left twice")
+// They know the seed and see each change, so they can tell who is coming and when a light is red.
+type Observer {
+  arrivals: Arrivals,
+  flows: Demand = Demand.rush_hour(),
+  signal_presses: [Size; 4] = [0; 4],
+  now: Size = 0,
+  present: Map<Int, Record> = Map(),
+  sheet: Sheet = Sheet {},
+  earlier_sheet: Sheet = Sheet {},
+}
+
+fn Observer.watch_change(edit self, edit experiment: Study, change: Change) {
+  experiment.apply(change)
+  match change {
+    :signal(road) => @signal_presses[Int(road)] += 1
+    :flow(road, turn, flow) => @flows.set(road, turn, flow)
+    :repaint(_, _) | :bypass(_) => {}
+  }
+
+  if @sheet.seconds >= 120 { @earlier_sheet = @sheet }
+  @sheet = Sheet {}
+}
+
+fn Observer.watch_second(edit self, edit experiment: Study) {
+  experiment.run(1)
+  @now += 1
+  @sheet.seconds += 1
+  for driver in @arrivals.next_second(@flows) {
+    @present[driver.number] = Record { driver }
+    @sheet.mark(driver, :came)
+  }
+
+  site = experiment.junction
+  occupied = Set.of(site.traffic.cars.map(car => car.place))
+  expect occupied.size == site.traffic.cars.size
+
+  var gone = List<Driver>(), beyond_map = [0; 4], standing = [0; 4]
+  on_map = Map.of(site.traffic.cars, car => (Int(car.driver.number), car))
+  for number, edit record in @present {
+    (driver, before) = (record.driver, record.place)
+    if on_map.get(number) is some(car) {
+      if before is some(place) {
+        is_red = @now % 30 < 5 * (@signal_presses[Int(driver.from)] % 5)
+        check_move(site, occupied, place, car, is_red)
+      }
+
+      record.see(car.place, edit @sheet)
+      expect car.driver == driver
+      expect car.extra_laps == record.laps and car.delay() == record.stood + 24 * record.laps
+    } else if before is none {
+      record.see(none, edit @sheet)
+      beyond_map[Int(driver.from)] += 1
+    } else {
+      gone.push(driver)
+      continue
+    }
+
+    if record.place == before { standing[Int(driver.from)] += 1 }
+  }
+
+  for driver in gone { @see_off(driver) }
+  expect site.traffic.cars.size == @present.size - beyond_map.sum()  // None came from nowhere.
+  for road in Road.all {
+    expect site.backlog(road) == beyond_map[Int(road)] and site.queue(road) == standing[Int(road)]
+  }
+}
+
+fn Record.see(edit self, place: Place?, edit sheet: Sheet) {
+  if place == @place {
+    @stood += 1
+    sheet.mark(@driver, :stood)
+  }
+
+  if @place is some(:ring(_, cell))
+      and cell == @driver.to().exit_cell
+      and place is some(:ring(_, _)) {
+    @laps += 1
+    sheet.mark(@driver, :lapped)
+  }
+
+  @place = place
+}
+
+fn Observer.see_off(edit self, driver: Driver) {
+  record = @present.swap_remove(driver.number) else panic("a car left twice")
 
   // Roads are listed clockwise, so a left turn leads to the next one.
   intended = Road.all[(Int(record.driver.from) + Int(record.driver.turn) + 1) % 4]
   expect record.place == :exit(intended, 4)
     or record.place == :bypass(Road.all[(Int(intended) + 1) % 4], 8)
-  expect car.extra_laps == record.laps and car.delay() == record.stood + 24 * record.laps
-  @gone.push(record)
+  @sheet.mark(driver, :left)
 }
 
-fn check_move(site: Junction, occupied: Set<Place>, before: Place, car: Car) {
+fn check_move(site: Junction, occupied: Set<Place>, before: Place, car: Car, is_red: Bool) {
   :ring(lane, cell) = car.place else return
   match before {
-    :approach(road, _, _) => {
-      expect not site.is_red(road)
+    :approach(_, _, _) => {
+      expect not is_red
       check_gap(occupied, car, lane, cell)
       check_gap(occupied, car, :outer, cell)
     }
@@ -91,45 +173,29 @@ fn check_gap(occupied: Set<Place>, car: Car, lane: Lane, cell: Int, later: [Plac
   }
 }
 
-fn Observer.counts(self, is_included: fn(Driver) -> Bool) -> Counts {
-  records = @gone.filter(record => is_included(record.driver))
-  Counts {
-    arrivals: records.size,
-    departures: records.size,
-    seconds_stopped: records.sum(record => record.stood),
-    extra_laps: records.sum(record => record.laps),
-  }
+fn Observer.check_tables(self, experiment: Study) {
+  @sheet.check(experiment.current)
+  @earlier_sheet.check(experiment.previous else Period {})
 }
 
-fn observe(seed: u8, changes: [Change]) {
-  var site = Junction(), counts = Tally(), observer = Observer {}
-  var flows = Demand.rush_hour(), arrivals = Arrivals(seed)
+fn observe(seed: u8, changes: [Change], seconds_apart: Size = 20) {
+  var experiment = Study(seed), observer = Observer { arrivals: Arrivals(seed) }
   for change in changes {
-    match change {
-      :repaint(road, turn) => site.entrance(road).repaint(turn)
-      :bypass(road) => site.entrance(road).toggle_bypass()
-      :signal(road) => site.entrance(road).next_signal()
-      :flow(road, turn, flow) => flows.set(road, turn, flow)
-    }
-
-    for _ in 0..20 {
-      observer.watch_second(edit site, arrivals.next_second(flows), edit counts)
-    }
+    observer.watch_change(edit experiment, change)
+    for _ in 0..seconds_apart { observer.watch_second(edit experiment) }
+    observer.check_tables(experiment)
   }
 
-  while observer.present.size > 0 and site.now < 20_000 {
-    observer.watch_second(edit site, [], edit counts)
-  }
-
-  expect observer.gone.size == arrivals.count
-  expect counts.total == observer.counts(_ => true)
   for road in Road.all {
-    expect counts.of_road(road) == observer.counts(driver => driver.from == road)
+    for turn in Turn.all { observer.watch_change(edit experiment, :flow(road, turn, 0)) }
   }
 
-  for nerve in Nerve.all {
-    expect counts.of_nerve(nerve) == observer.counts(driver => driver.nerve == nerve)
+  while observer.present.size > 0 and observer.now < 20_000 {
+    observer.watch_second(edit experiment)
   }
+
+  expect observer.present.is_empty()
+  observer.check_tables(experiment)
 }
 
 test "whatever is changed, the rules hold, everyone gets out and the table is right" (
@@ -145,4 +211,14 @@ test "moving out at the last moment, behind a car that's turning off, doesn't st
     [Change.bypass(:south), :flow(:north, :left, 1284)]
       + List.filled(6, Change.repaint(:north, :left)),
   )
+}
+
+test "a queue that reaches beyond the map outlasts each kind of change" {
+  change =
+    each(Change.bypass(:west), :signal(:west), :repaint(:west, :right), :flow(:west, :right, 0))
+  observe(0, [:flow(:west, :right, 3600), :flow(:west, :left, 900), change, change])
+}
+
+test "the observer agrees with what was, after periods long enough to keep" {
+  observe(3, [:signal(:south), :bypass(:east)], seconds_apart: each(119, 120))
 }

@@ -29,8 +29,8 @@ pub type Study {
 pub fn Study.new(seed: Int) -> Study { Study { seed, arrivals: Arrivals(seed) } }
 
 pub fn Study.apply(edit self, change: Change) {
-  // No change moves a car, or takes one off the map.
-  claim identical(@junction.traffic, old @junction.traffic)
+  // No change moves a car or takes one away, on the map or beyond it.
+  claim @junction.is_same_but_for_entrances(old @junction)
 
   match change {
     :repaint(road, turn) => @junction.entrance(road).repaint(turn)
