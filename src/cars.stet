@@ -47,6 +47,23 @@ pub spec fn is_start(driver: Driver, place: Place) -> Bool {
   }
 }
 
+// Which cells the asphalt joins, whoever is driving.
+spec fn adjoins(place: Place, next: Place) -> Bool {
+  match (place, next) {
+    (:approach(road, lane, cell), :approach(next_road, next_lane, next_cell)) =>
+      next_road == road and next_lane == lane and next_cell == cell + 1
+    (:approach(road, lane, cell), :ring(next_lane, next_cell)) =>
+      cell == road_cells - 1 and next_lane == lane and next_cell == road.entry_cell
+    (:ring(lane, cell), :ring(next_lane, next_cell)) => distance(cell, next_cell)
+      == if next_lane == lane { 1 } else { 0 }
+    (:ring(:outer, cell), :exit(road, 0)) => cell == road.exit_cell
+    (:exit(road, cell), :exit(next_road, next_cell)) => next_road == road and next_cell == cell + 1
+    (:bypass(road, cell), :bypass(next_road, next_cell)) =>
+      next_road == road and next_cell == cell + 1
+    else => false
+  }
+}
+
 // `seconds_stopped` is how long the driver has already queued beyond the edge of the map.
 pub fn Car.new(driver: Driver, place: Place, seconds_stopped: Size) -> Car {
   proved require is_start(driver, place)
@@ -69,6 +86,16 @@ pub fn Car.cell_ahead(self) -> Place? {
 
 // The cell of the ring that the driver wants a gap for, either to enter or to change lanes.
 pub fn Car.wanted_cell(self) -> Place? {
+  // On the ring, a driver looks for a gap just when they're on the inner lane and their exit is
+  // next.
+  claim if @place is :ring(lane, cell) {
+    is_exit_next = every road: Road {
+      distance(cell, @driver.to().exit_cell) <= distance(cell, road.exit_cell)
+    }
+
+    (result is not none) == (lane is :inner and is_exit_next)
+  }
+
   match @place {
     :approach(road, lane, cell) if cell == road_cells - 1 => :ring(lane, road.entry_cell)
     :ring(:inner, cell) if @cells_to_exit(cell) < weaving_cells => :ring(:outer, cell)
@@ -79,6 +106,9 @@ pub fn Car.wanted_cell(self) -> Place? {
 fn Car.cells_to_exit(self, cell: RingCell) -> RingCell { distance(cell, @driver.to().exit_cell) }
 
 pub fn Car.is_at_edge(self) -> Bool {
+  // There's no dead end: a car always has a cell to go on to, until it's at the end of its way out.
+  claim result == (@cell_ahead() is none and @wanted_cell() is none)
+
   match @place {
     :exit(_, cell) => cell == road_cells - 1
     :bypass(_, cell) => cell == bypass_cells - 1
@@ -89,6 +119,13 @@ pub fn Car.is_at_edge(self) -> Bool {
 pub fn Car.move_to(edit self, target: Place) {
   proved require @cell_ahead() == target or @wanted_cell() == target
   claim @place == target and @driver == old @driver
+
+  // A car never skips a cell, so `ring_distance`, which the laps account for, is all that it drove.
+  claim adjoins(old @place, @place)
+  claim @ring_distance - old @ring_distance == match (old @place, target) {
+    (:ring(_, from), :ring(_, to)) => distance(from, to)
+    else => 0
+  }
 
   if @place is :ring(_, from) and target is :ring(_, to) and from != to {
     if @cells_to_exit(from) == 0 { @extra_laps += 1 }

@@ -14,4 +14,8 @@ pub table Nerve | title: Str | least_gap: Gap | most_gap: Gap | outer_lane_bias:
 
 pub data Driver { number: Size, from: Road, turn: Turn, nerve: Nerve, gap: Gap }
 
-pub fn Driver.to(self) -> Road { roads.destination(@from, @turn) }
+pub fn Driver.to(self) -> Road {
+  claim roads.leads_to(@from, @turn, result)
+
+  roads.destination(@from, @turn)
+}

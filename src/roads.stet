@@ -48,6 +48,37 @@ pub table destination(from: Road, turn: Turn) -> Road {
   :west  | :right => :south
 }
 
+// Degrees clockwise from north, as seen from the island.
+spec fn bearing(road: Road) -> Int {
+  match road {
+    :north => 0
+    :east => 90
+    :south => 180
+    :west => 270
+  }
+}
+
+// By the compass, and not by the table above. A driver comes in facing away from their own road.
+pub spec fn leads_to(from: Road, turn: Turn, to: Road) -> Bool {
+  steering = match turn {
+    :left => -90
+    :ahead => 0
+    :right => 90
+  }
+
+  bearing(to) == (bearing(from) + 180 + steering) % 360
+}
+
+claim every from: Road {
+  every turn: Turn { leads_to(from, turn, destination(from, turn)) }
+}
+
+// A road's exit is just before the cell that lies on its bearing, and its entrance is just after.
+claim every road: Road {
+  middle = (360 - bearing(road)) * ring_cells / 360
+  road.exit_cell == middle - 1 and road.entry_cell == (middle + 1) % ring_cells
+}
+
 // How many cells a car drives to get from one cell of the ring to another.
 pub fn distance(from: RingCell, to: RingCell) -> RingCell {
   claim (from + result) % ring_cells == to
