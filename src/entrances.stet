@@ -16,6 +16,7 @@ pub type Entrance {
   // It's 0 if there's no signal.
   pub readonly red_seconds: Size = 0,
 }
+  claim @red_seconds is 0 | 5 | 10 | 15 | 20
 
 pub fn Entrance.new() -> Entrance { Entrance {} }
 
@@ -44,12 +45,19 @@ pub fn Entrance.repaint(edit self, turn: Turn) {
 pub fn Entrance.toggle_bypass(edit self) { @has_bypass = not @has_bypass }
 
 pub fn Entrance.next_signal(edit self) {
+  claim @red_seconds == (old @red_seconds + 5) % 25
+
   @red_seconds = if @red_seconds < longest_red { @red_seconds + red_step } else { 0 }
 }
 
 pub fn Entrance.has_signal(self) -> Bool { @red_seconds > 0 }
 
-pub fn Entrance.is_red(self, now: Size) -> Bool { now % signal_cycle < @red_seconds }
+pub fn Entrance.is_red(self, now: Size) -> Bool {
+  // Nobody is held without a signal, and no signal shuts its road for good.
+  claim if not @has_signal() or now % 30 >= 20 { not result }
+
+  now % signal_cycle < @red_seconds
+}
 
 // The queues are how many cars the driver can see in each lane.
 pub fn Entrance.lane_for(self, driver: Driver, inner_queue: Size, outer_queue: Size) -> Lane {

@@ -23,7 +23,16 @@ pub fn Junction.new() -> Junction { Junction {} }
 
 pub fn Junction.entrance(self, road: Road) -> edit Entrance { @entrances[Int(road)] }
 
-pub fn Junction.is_red(self, road: Road) -> Bool { @entrance(road).is_red(@now) }
+// A road's own signal is red for the first part of every 30 seconds.
+spec fn Junction.is_red_at(self, road: Road, time: Int) -> Bool {
+  time % 30 < @entrances[Int(road)].red_seconds
+}
+
+pub fn Junction.is_red(self, road: Road) -> Bool {
+  claim result == @is_red_at(road, @now)
+
+  @entrance(road).is_red(@now)
+}
 
 pub fn Junction.backlog(self, road: Road) -> Size { @backlogs[Int(road)].size }
 
@@ -48,6 +57,13 @@ pub fn Junction.step(edit self, arriving: [Driver], edit counts: Tally) -> List<
   // Every extra lap is counted, including those of cars that are still circling.
   claim counts.total.extra_laps - old counts.total.extra_laps
     == laps_of(@traffic.cars) + laps_of(result) - laps_of(old @traffic.cars)
+
+  // The roads that are held are just those whose own light is red in this second.
+  claim @now == old @now + 1 and @entrances == old @entrances
+  claim Traffic.step.calls.size == 1
+  claim before Traffic.step(_, held) {
+    every road: Road { held.has(road) == (old self).is_red_at(road, old @now + 1) }
+  }
 
   @now += 1
   outcome = @traffic.step(Road.all.filter(road => @is_red(road)))

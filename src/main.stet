@@ -7,7 +7,15 @@ import screen_io { ScreenIo }
 import terminal
 import extra/term_ui as ui
 import ./app { App }
+import ./cars { Car }
+import ./junction { Junction }
+import ./traffic { Traffic }
 import ./view
+
+// The rules about gaps and red lights are proved along this chain, so no car may move outside it.
+claim never uses Car.move_to except [Traffic.move]
+claim never uses Traffic.move except [Traffic.step]
+claim never uses Traffic.step except [Junction.step]
 
 // Repaint the lanes of a busy roundabout while it runs.
 data Options {

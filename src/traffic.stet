@@ -102,6 +102,13 @@ pub fn Traffic.step(edit self, red_lights: [Road]) -> Outcome {
 fn Traffic.enter_or_wait(edit self, index: Size, red_lights: [Road]) {
   require index < @cars.size
 
+  // A driver at the line goes just when their own road isn't held and they have their gap.
+  spec car = (old @cars)[index]
+  claim if car.place is :approach(road, _, _) and car.wanted_cell() is some(wanted) {
+    may_go = not red_lights.has(road) and meets_requirement(old @cars, car, wanted)
+    @cars[index].place == if may_go { wanted } else { car.place }
+  }
+
   is_held = @cars[index].place is :approach(road, _, _) and red_lights.has(road)
   if is_held or not @take_gap(index) { @cars[index].wait() }
 }
