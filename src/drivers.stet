@@ -19,3 +19,16 @@ pub fn Driver.to(self) -> Road {
 
   roads.destination(@from, @turn)
 }
+
+// The drivers that one row of the table counts.
+pub type Group = from(Road) | nerve(Nerve) | everyone
+
+pub spec fn Group.has(self, driver: Driver) -> Bool {
+  match self {
+    :from(road) => driver.from == road
+    :nerve(nerve) => driver.nerve == nerve
+    :everyone => true
+  }
+}
+
+pub spec fn Group.count_in(self, all: [Driver]) -> Int { all.count(driver => @has(driver)) }

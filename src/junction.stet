@@ -1,6 +1,6 @@
 // The whole junction: its entrances, the traffic on the map, and the queues that reach beyond it.
 import ./cars { Car, is_start }
-import ./drivers { Driver, Nerve }
+import ./drivers { Driver, Group, Nerve }
 import ./entrances { Entrance }
 import ./roads { Lane, Place, Road }
 import ./tally { Tally }
@@ -54,9 +54,12 @@ pub fn Junction.step(edit self, arriving: [Driver], edit counts: Tally) -> List<
   // No car vanishes, and none appears from nowhere.
   claim @population() + result.size == (old self).population() + arriving.size
 
-  // Every extra lap is counted, including those of cars that are still circling.
-  claim counts.total.extra_laps - old counts.total.extra_laps
-    == laps_of(@traffic.cars) + laps_of(result) - laps_of(old @traffic.cars)
+  // Every extra lap is counted in its driver's rows and no others, even while they're still
+  // circling.
+  claim every group: Group {
+    counts.of_group(group).extra_laps - (old counts).of_group(group).extra_laps
+      == laps_of(group, @traffic.cars) + laps_of(group, result) - laps_of(group, old @traffic.cars)
+  }
 
   // The roads that are held are just those whose own light is red in this second.
   claim @now == old @now + 1 and @entrances == old @entrances
@@ -68,14 +71,22 @@ pub fn Junction.step(edit self, arriving: [Driver], edit counts: Tally) -> List<
   @now += 1
   outcome = @traffic.step(Road.all.filter(road => @is_red(road)))
   for driver in arriving { @join_backlog(driver) }
-  for road in Road.all { @admit_next(road) }
+  spec earlier = @traffic.cars
+  for road in Road.all {
+    invariant every group: Group { laps_of(group, @traffic.cars) == laps_of(group, earlier) }
+
+    @admit_next(road)
+  }
+
   counts.record(arriving, outcome)
   @count_stopped(edit counts)
   outcome.departed
 }
 
 fn Junction.count_stopped(self, edit counts: Tally) {
-  claim counts.total.extra_laps == old counts.total.extra_laps
+  claim every group: Group {
+    counts.of_group(group).extra_laps == (old counts).of_group(group).extra_laps
+  }
 
   for car in @traffic.cars {
     if car.is_stopped { counts.record_stopped(car.driver.from, car.driver.nerve, 1) }
@@ -96,6 +107,9 @@ fn Junction.join_backlog(edit self, driver: Driver) {
 // The first driver beyond the map picks a lane. If it's full, everyone behind has to wait too.
 fn Junction.admit_next(edit self, road: Road) {
   claim @population() == (old self).population()
+  claim every group: Group {
+    laps_of(group, @traffic.cars) == laps_of(group, old @traffic.cars)
+  }
 
   next = @backlogs[Int(road)].first() else return
   if @traffic.admit(next.driver, @start_for(next.driver), @now - next.since) {

@@ -1,6 +1,6 @@
 // Counts delays and extra laps, by road and by nerve. They're counted as they happen and not when a
 // trip ends, or the drivers who are worst off, and never get out, would be missing.
-import ./drivers { Driver, Nerve }
+import ./drivers { Driver, Group, Nerve }
 import ./roads { Road, ring_cells }
 import ./traffic { Outcome }
 
@@ -36,8 +36,22 @@ pub fn Tally.of_road(self, road: Road) -> Counts { @by_road[Int(road)] }
 
 pub fn Tally.of_nerve(self, nerve: Nerve) -> Counts { @by_nerve[Int(nerve)] }
 
+pub fn Tally.of_group(self, group: Group) -> Counts {
+  match group {
+    :from(road) => @of_road(road)
+    :nerve(nerve) => @of_nerve(nerve)
+    :everyone => @total
+  }
+}
+
 pub fn Tally.record(edit self, arriving: [Driver], outcome: Outcome) {
-  claim @total.extra_laps == old @total.extra_laps + outcome.missed_exit.size
+  claim every group: Group {
+    (was, now) = ((old self).of_group(group), @of_group(group))
+    now.arrivals == was.arrivals + group.count_in(arriving)
+      and now.departures == was.departures + outcome.departed.count(car => group.has(car.driver))
+      and now.extra_laps == was.extra_laps + group.count_in(outcome.missed_exit)
+      and now.seconds_stopped == was.seconds_stopped
+  }
 
   for driver in arriving { @add(driver.from, driver.nerve, Counts { arrivals: 1 }) }
   for car in outcome.departed {

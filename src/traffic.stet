@@ -1,6 +1,6 @@
 // The cars on the map, and how they share it. Each moves at most one cell forward in a second.
 import ./cars { Car, is_start, way_out }
-import ./drivers { Driver, Gap }
+import ./drivers { Driver, Gap, Group }
 import ./roads { Lane, Place, RingCell, Road, distance }
 
 pub type Traffic {
@@ -34,7 +34,15 @@ spec fn meets_requirement(all: [Car], car: Car, target: Place) -> Bool {
   }
 }
 
-pub spec fn laps_of(all: [Car]) -> Int { all.sum(car => car.extra_laps) }
+pub spec fn laps_of(group: Group, all: [Car]) -> Int {
+  all.sum(car => if group.has(car.driver) { car.extra_laps } else { 0 })
+}
+
+spec fn are_new_laps(missed_exit: [Driver], before: [Car], after: [Car]) -> Bool {
+  every group: Group {
+    laps_of(group, after) == laps_of(group, before) + group.count_in(missed_exit)
+  }
+}
 
 pub fn Traffic.new() -> Traffic { Traffic {} }
 
@@ -44,7 +52,7 @@ pub fn Traffic.is_free(self, place: Place) -> Bool { @cars.all(car => car.place 
 pub fn Traffic.admit(edit self, driver: Driver, place: Place, seconds_stopped: Size) -> Bool {
   proved require is_start(driver, place)
   claim @cars.size == old @cars.size + if result { 1 } else { 0 }
-  claim laps_of(@cars) == laps_of(old @cars)
+  claim every group: Group { laps_of(group, @cars) == laps_of(group, old @cars) }
 
   if not @is_free(place) { return false }
   @cars.push(Car(driver, place, seconds_stopped))
@@ -57,8 +65,11 @@ pub fn Traffic.step(edit self, red_lights: [Road]) -> Outcome {
   claim every car in result.departed { way_out(car.place) == car.driver.to() }
   claim @cars.size + result.departed.size == old @cars.size
 
-  // Every lap that begins is reported.
-  claim laps_of(@cars) + laps_of(result.departed) == laps_of(old @cars) + result.missed_exit.size
+  // Every lap that begins is reported, with its own driver.
+  claim every group: Group {
+    laps_of(group, @cars) + laps_of(group, result.departed)
+      == laps_of(group, old @cars) + group.count_in(result.missed_exit)
+  }
 
   // Nobody enters on a red light.
   claim before Car.move_to(car, target) {
@@ -68,11 +79,11 @@ pub fn Traffic.step(edit self, red_lights: [Road]) -> Outcome {
   departed = @cars.filter(car => car.is_at_edge())
   @cars.retain(car => not car.is_at_edge())
   prove @cars.size + departed.size == old @cars.size
-  spec earlier_laps = laps_of(@cars)
+  spec staying = @cars
 
   var missed_exit = List<Driver>(), at_line = List<Size>()
   for index in 0..@cars.size {
-    invariant laps_of(@cars) == earlier_laps + missed_exit.size
+    invariant are_new_laps(missed_exit, staying, @cars)
 
     next = @cars[index].cell_ahead() else {
       at_line.push(index)
@@ -85,13 +96,13 @@ pub fn Traffic.step(edit self, red_lights: [Road]) -> Outcome {
   }
 
   for index in 0..@cars.size {
-    invariant laps_of(@cars) == earlier_laps + missed_exit.size
+    invariant are_new_laps(missed_exit, staying, @cars)
 
     if @cars[index].place is :ring(_, _) { _ = @take_gap(index) }
   }
 
   for index in at_line {
-    invariant laps_of(@cars) == earlier_laps + missed_exit.size
+    invariant are_new_laps(missed_exit, staying, @cars)
 
     @enter_or_wait(index, red_lights)
   }
