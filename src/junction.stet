@@ -1,10 +1,10 @@
 // The whole junction: its entrances, the traffic on the map, and the queues that reach beyond it.
-import ./cars { Car, is_start }
+import ./cars { Car, is_start, way_out }
 import ./drivers { Driver, Group, Nerve }
 import ./entrances { Entrance }
 import ./roads { Lane, Place, Road }
 import ./tally { Tally }
-import ./traffic { Traffic, laps_of }
+import ./traffic { Traffic, cars_of, laps_of }
 
 type Waiting { driver: Driver, since: Size }
 
@@ -18,6 +18,9 @@ pub type Junction {
   // How many of each nerve are in each backlog, so that a long one takes no longer to count.
   backlog_nerves: [[Size; 3]; 4] = [[0; 3]; 4],
 }
+  claim every road: Road {
+    @backlogs[Int(road)].all(waiting => waiting.driver.from == road)
+  }
 
 pub fn Junction.new() -> Junction { Junction {} }
 
@@ -45,6 +48,12 @@ spec fn Junction.population(self) -> Int {
   @traffic.cars.size + @backlogs[0].size + @backlogs[1].size + @backlogs[2].size + @backlogs[3].size
 }
 
+// How many times this driver is here, on the map or queuing for it on their own road.
+spec fn Junction.presence(self, driver: Driver) -> Int {
+  cars_of(driver, @traffic.cars)
+    + @backlogs[Int(driver.from)].count(waiting => waiting.driver == driver)
+}
+
 pub spec fn Junction.is_same_but_for_entrances(self, other: Junction) -> Bool {
   identical(self, Junction { ..other, entrances: @entrances })
 }
@@ -53,6 +62,14 @@ pub spec fn Junction.is_same_but_for_entrances(self, other: Junction) -> Bool {
 pub fn Junction.step(edit self, arriving: [Driver], edit counts: Tally) -> List<Car> {
   // No car vanishes, and none appears from nowhere.
   claim @population() + result.size == (old self).population() + arriving.size
+
+  // Nor does one driver take another's place. Each stays until they leave by their intended exit.
+  claim every driver: Driver {
+    @presence(driver) + cars_of(driver, result)
+      == (old self).presence(driver) + arriving.count_of(driver)
+  }
+
+  claim every car in result { way_out(car.place) == car.driver.to() }
 
   // Every extra lap is counted in its driver's rows and no others, even while they're still
   // circling.
@@ -70,14 +87,8 @@ pub fn Junction.step(edit self, arriving: [Driver], edit counts: Tally) -> List<
 
   @now += 1
   outcome = @traffic.step(Road.all.filter(road => @is_red(road)))
-  for driver in arriving { @join_backlog(driver) }
-  spec earlier = @traffic.cars
-  for road in Road.all {
-    invariant every group: Group { laps_of(group, @traffic.cars) == laps_of(group, earlier) }
-
-    @admit_next(road)
-  }
-
+  @join_backlogs(arriving)
+  @admit_from_backlogs()
   counts.record(arriving, outcome)
   @count_stopped(edit counts)
   outcome.departed
@@ -99,17 +110,38 @@ fn Junction.count_stopped(self, edit counts: Tally) {
   }
 }
 
-fn Junction.join_backlog(edit self, driver: Driver) {
-  @backlogs[Int(driver.from)].push_back(Waiting { driver, since: @now })
-  @backlog_nerves[Int(driver.from)][Int(driver.nerve)] += 1
+fn Junction.join_backlogs(edit self, arriving: [Driver]) {
+  claim every driver: Driver {
+    @presence(driver) == (old self).presence(driver) + arriving.count_of(driver)
+  }
+
+  for driver in arriving {
+    @backlogs[Int(driver.from)].push_back(Waiting { driver, since: @now })
+    @backlog_nerves[Int(driver.from)][Int(driver.nerve)] += 1
+  }
+}
+
+fn Junction.admit_from_backlogs(edit self) {
+  claim @has_same_drivers_and_laps(old self)
+
+  for road in Road.all {
+    invariant @has_same_drivers_and_laps(old self)
+
+    @admit_next(road)
+  }
+}
+
+spec fn Junction.has_same_drivers_and_laps(self, other: Junction) -> Bool {
+  @population() == other.population()
+    and every driver: Driver { @presence(driver) == other.presence(driver) }
+    and every group: Group {
+      laps_of(group, @traffic.cars) == laps_of(group, other.traffic.cars)
+    }
 }
 
 // The first driver beyond the map picks a lane. If it's full, everyone behind has to wait too.
 fn Junction.admit_next(edit self, road: Road) {
-  claim @population() == (old self).population()
-  claim every group: Group {
-    laps_of(group, @traffic.cars) == laps_of(group, old @traffic.cars)
-  }
+  claim @has_same_drivers_and_laps(old self)
 
   next = @backlogs[Int(road)].first() else return
   if @traffic.admit(next.driver, @start_for(next.driver), @now - next.since) {

@@ -34,6 +34,8 @@ spec fn meets_requirement(all: [Car], car: Car, target: Place) -> Bool {
   }
 }
 
+pub spec fn cars_of(driver: Driver, all: [Car]) -> Int { all.count(car => car.driver == driver) }
+
 pub spec fn laps_of(group: Group, all: [Car]) -> Int {
   all.sum(car => if group.has(car.driver) { car.extra_laps } else { 0 })
 }
@@ -64,6 +66,9 @@ pub fn Traffic.step(edit self, red_lights: [Road]) -> Outcome {
   // Each car leaves only by its intended exit, and none vanishes.
   claim every car in result.departed { way_out(car.place) == car.driver.to() }
   claim @cars.size + result.departed.size == old @cars.size
+  claim every driver: Driver {
+    cars_of(driver, @cars) + cars_of(driver, result.departed) == cars_of(driver, old @cars)
+  }
 
   // Every lap that begins is reported, with its own driver.
   claim every group: Group {
