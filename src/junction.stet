@@ -21,6 +21,15 @@ pub type Junction {
   claim every road: Road {
     @backlogs[Int(road)].all(waiting => waiting.driver.from == road)
   }
+  claim every road: Road {
+    every nerve: Nerve {
+      @backlog_nerves[Int(road)][Int(nerve)]
+        == @backlogs[Int(road)].count(waiting => waiting.driver.nerve == nerve)
+    }
+  }
+  claim every road: Road {
+    @backlog_nerves[Int(road)].sum() == @backlogs[Int(road)].size
+  }
 
 pub fn Junction.new() -> Junction { Junction {} }
 
@@ -44,7 +53,7 @@ pub fn Junction.queue(self, road: Road) -> Size {
   @backlog(road) + @traffic.cars.count(car => car.is_stopped and car.driver.from == road)
 }
 
-spec fn Junction.population(self) -> Int {
+pub spec fn Junction.population(self) -> Int {
   @traffic.cars.size + @backlogs[0].size + @backlogs[1].size + @backlogs[2].size + @backlogs[3].size
 }
 
@@ -52,6 +61,24 @@ spec fn Junction.population(self) -> Int {
 spec fn Junction.presence(self, driver: Driver) -> Int {
   cars_of(driver, @traffic.cars)
     + @backlogs[Int(driver.from)].count(waiting => waiting.driver == driver)
+}
+
+// How many of a group are standing still, on the map or beyond it.
+spec fn Junction.standing(self, group: Group) -> Int {
+  stopped_of(group, @traffic.cars) + Road.all.sum(road => @waiting_on(road, group))
+}
+
+spec fn stopped_of(group: Group, all: [Car]) -> Int {
+  all.count(car => car.is_stopped and group.has(car.driver))
+}
+
+spec fn Junction.waiting_on(self, road: Road, group: Group) -> Int {
+  queue = @backlogs[Int(road)]
+  match group {
+    :from(other) => if other == road { queue.size } else { 0 }
+    :nerve(nerve) => queue.count(waiting => waiting.driver.nerve == nerve)
+    :everyone => queue.size
+  }
 }
 
 pub spec fn Junction.is_same_but_for_entrances(self, other: Junction) -> Bool {
@@ -78,6 +105,14 @@ pub fn Junction.step(edit self, arriving: [Driver], edit counts: Tally) -> List<
       == laps_of(group, @traffic.cars) + laps_of(group, result) - laps_of(group, old @traffic.cars)
   }
 
+  // So is each driver who comes, leaves or stands still.
+  claim every group: Group {
+    (was, row) = ((old counts).of_group(group), counts.of_group(group))
+    row.arrivals == was.arrivals + group.count_in(arriving)
+      and row.departures == was.departures + result.count(car => group.has(car.driver))
+      and row.seconds_stopped == was.seconds_stopped + @standing(group)
+  }
+
   // The roads that are held are just those whose own light is red in this second.
   claim @now == old @now + 1 and @entrances == old @entrances
   claim Traffic.step.calls.size == 1
@@ -95,18 +130,44 @@ pub fn Junction.step(edit self, arriving: [Driver], edit counts: Tally) -> List<
 }
 
 fn Junction.count_stopped(self, edit counts: Tally) {
-  claim every group: Group {
-    counts.of_group(group).extra_laps == (old counts).of_group(group).extra_laps
-  }
+  claim every group: Group { counts.adds_standing(old counts, group, @standing(group)) }
 
-  for car in @traffic.cars {
+  for index, car in @traffic.cars {
+    invariant every group: Group {
+      counts.adds_standing(old counts, group, stopped_of(group, @traffic.cars[..index]))
+    }
+
     if car.is_stopped { counts.record_stopped(car.driver.from, car.driver.nerve, 1) }
   }
 
-  for road in Road.all {
-    for nerve in Nerve.all {
-      counts.record_stopped(road, nerve, @backlog_nerves[Int(road)][Int(nerve)])
+  spec earlier = counts
+  for index, road in Road.all {
+    invariant every group: Group {
+      counts.adds_standing(earlier, group, Road.all[..index].sum(done => @waiting_on(done, group)))
     }
+
+    @count_backlog(road, edit counts)
+  }
+}
+
+fn Junction.count_backlog(self, road: Road, edit counts: Tally) {
+  claim every group: Group {
+    counts.adds_standing(old counts, group, @waiting_on(road, group))
+  }
+
+  queued = @backlog_nerves[Int(road)]
+  for index, nerve in Nerve.all {
+    invariant every group: Group {
+      so_far = match group {
+        :from(other) if other != road => 0
+        :nerve(other) => if Int(other) < index { queued[Int(other)] } else { 0 }
+        else => queued[..index].sum()
+      }
+
+      counts.adds_standing(old counts, group, so_far)
+    }
+
+    counts.record_stopped(road, nerve, queued[index])
   }
 }
 

@@ -66,12 +66,28 @@ fn Study.begin_period(edit self) {
   if ended.seconds >= shortest_period { @previous = ended }
 }
 
+// The cars that must have been there when this period began, going by its table.
+spec fn Study.carried_over(self) -> Int {
+  total = @current.tally.total
+  @junction.population() + total.departures - total.arrivals
+}
+
 pub fn Study.run(edit self, seconds: Size) {
+  // The table accounts for every car that joins the junction or is gone from it.
+  claim @carried_over() == (old self).carried_over()
+
   for _ in 0..seconds { @step() }
 }
 
 fn Study.step(edit self) {
-  _ = @junction.step(@arrivals.next_second(@demand), edit @current.tally)
+  claim @carried_over() == (old self).carried_over()
+
+  arriving = @arrivals.next_second(@demand)
+  departed = @junction.step(arriving, edit @current.tally)
+  spec was = (old @current.tally).of_group(:everyone)
+  prove @current.tally.of_group(:everyone).arrivals == was.arrivals + arriving.size
+  prove @current.tally.of_group(:everyone).departures == was.departures + departed.size
+
   @current.seconds += 1
   @history.record_second(road => @junction.queue(road))
   if edit @followed is some(followed) { followed.catch_up(@junction.traffic.cars) }

@@ -61,6 +61,13 @@ pub fn Tally.record(edit self, arriving: [Driver], outcome: Outcome) {
   for driver in outcome.missed_exit { @add(driver.from, driver.nerve, Counts { extra_laps: 1 }) }
 }
 
+// Whether a row differs from an earlier tally's by just this much standing still.
+pub spec fn Tally.adds_standing(self, earlier: Tally, group: Group, seconds: Int) -> Bool {
+  (was, row) = (earlier.of_group(group), @of_group(group))
+  row.seconds_stopped == was.seconds_stopped + seconds
+    and row == Counts { ..was, seconds_stopped: row.seconds_stopped }
+}
+
 // Records that this many cars have stood still for a second.
 pub fn Tally.record_stopped(edit self, from: Road, nerve: Nerve, cars: Size) {
   @add(from, nerve, Counts { seconds_stopped: cars })
