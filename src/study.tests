@@ -45,3 +45,10 @@ test "a restart keeps the markings, and brings the same drivers" {
   expect experiment.current.tally == after_an_hour([:bypass(:east)])
   expect experiment.previous?.seconds == 500
 }
+
+test "a starved road's delay is never longer than the run" {
+  counts = after_an_hour([:flow(:south, :left, 3600), :flow(:east, :ahead, 3600)])
+  east = counts.of_road(:east)
+  expect 0 < east.departures < east.arrivals / 4
+  expect 900 < delay(counts, :east) <= 3600
+}

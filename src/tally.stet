@@ -15,9 +15,34 @@ pub fn Counts.delay(self) -> Int { @seconds_stopped + @extra_laps * ring_cells }
 
 // Seconds lost for each car. While a queue grows, the loss is shared among those who came, and not
 // the few who got out. While it drains, it's shared among those who left.
-pub fn Counts.delay_per_car(self) -> Int? { share(@delay(), max(@arrivals, @departures)) }
+pub fn Counts.delay_per_car(self) -> Int? {
+  spec lost = @seconds_stopped + 24 * @extra_laps
+  claim is_nearest_share(
+    result,
+    lost,
+    if @arrivals > @departures { @arrivals } else { @departures },
+  )
 
-pub fn Counts.laps_per_hundred(self) -> Int? { share(@extra_laps * 100, @departures) }
+  // It's never overstated: neither those who came nor those who left are charged more than was
+  // lost, beyond rounding.
+  claim if result is some(seconds) {
+    (seconds - 1) * @arrivals <= lost and (seconds - 1) * @departures <= lost
+  }
+
+  share(@delay(), max(@arrivals, @departures))
+}
+
+pub fn Counts.laps_per_hundred(self) -> Int? {
+  claim is_nearest_share(result, 100 * @extra_laps, @departures)
+
+  share(@extra_laps * 100, @departures)
+}
+
+// There's a figure just when there are cars, and it's within a half of the exact one.
+spec fn is_nearest_share(figure: Int?, amount: Int, cars: Int) -> Bool {
+  per_car = figure else return cars == 0
+  -cars < 2 * (per_car * cars - amount) <= cars
+}
 
 fn share(amount: Int, cars: Size) -> Int? {
   if cars == 0 { none } else { (amount + cars / 2) / cars }
@@ -94,4 +119,9 @@ test "rates are rounded to the nearest, and there are none without cars" {
 
 test "a road that nobody gets out of still shows its delay" {
   expect Counts { arrivals: 10, seconds_stopped: 900 }.delay_per_car() == 90
+}
+
+test "delay is shared among those who came or those who left, whichever are more" {
+  (arrivals, departures) = each((10, 1), (1, 10), (10, 10))
+  expect Counts { arrivals, departures, seconds_stopped: 900 }.delay_per_car() == 90
 }
