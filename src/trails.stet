@@ -16,6 +16,16 @@ pub fn next_from(road: Road, all: [Car], current: Followed?) -> Followed? {
 
 // The car with the most extra laps, and of those the one that has lost the most time.
 pub fn worst_off(all: [Car]) -> Followed? {
+  claim (result is none) == all.is_empty()
+  claim if result is some(worst) { all.has(worst.car) and not worst.has_left }
+  claim if result is some(worst) {
+    every car in all {
+      car.extra_laps < worst.car.extra_laps
+        or (car.extra_laps == worst.car.extra_laps
+          and car.seconds_stopped <= worst.car.seconds_stopped)
+    }
+  }
+
   Followed { car: try all.max_by(car => (car.extra_laps, car.delay())) }
 }
 

@@ -45,3 +45,14 @@ test "each of a road's cars is offered in turn" {
 
   expect next_from(:east, site.traffic.cars, current) is none and worst_off([]) is none
 }
+
+test "one extra lap is worse than any wait, and the longer wait settles a tie" {
+  var site = Junction()
+  for _ in 0..25 { run_second(edit site) }
+  circling = site.traffic.cars[0]
+  expect circling.extra_laps == 1
+
+  queued = [100, 900, 300].map(seconds => Car(bold, :approach(:west, :outer, 0), seconds))
+  expect worst_off(queued)?.car == queued[1]
+  expect worst_off(each(queued + [circling], [circling] + queued))?.car == circling
+}
