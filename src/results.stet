@@ -1,7 +1,7 @@
 // The table of delays and extra laps since the last change, beside those from before it.
 import extra/term_ui as ui
 import extra/tui { Run, Style }
-import ./drivers { Nerve }
+import ./drivers { Group, Nerve }
 import ./palette
 import ./roads { Road }
 import ./study { Study }
@@ -11,25 +11,38 @@ import ./wording
 const name_width = 7
 const number_width = 5
 
+const groups: List<Group> =
+  Road.all.map(road => Group.from(road)) + Nerve.all.map(nerve => Group.nerve(nerve)) + [:everyone]
+
 pub fn show(experiment: Study) {
-  now = experiment.current.tally
-  before = experiment.previous?.tally else Tally()
+  // Each row is drawn from its own drivers' counts, both now and before the change.
+  claim before row(group, now, was) {
+    now == experiment.current.tally.of_group(group)
+      and was
+        == if experiment.previous is some(period) {
+          period.tally.of_group(group)
+        } else {
+          Counts {}
+        }
+  }
+
+  current = experiment.current.tally
+  previous = experiment.previous?.tally else Tally()
   period = "Last {wording.clock(experiment.current.seconds)}"
   ui.label("{period.pad_end(14)}delay, s     extra laps", style: palette.heading)
   ui.label("        cars /car  was  all /100  was", style: palette.muted)
-  for road in Road.all {
-    row(road.title, Style {}, now.of_road(road), before.of_road(road))
+  for group in groups {
+    row(group, current.of_group(group), previous.of_group(group))
   }
-
-  for nerve in Nerve.all {
-    style = Style { color: palette.of_nerve(nerve) }
-    row(nerve.title, style, now.of_nerve(nerve), before.of_nerve(nerve))
-  }
-
-  row("All", palette.heading, now.total, before.total)
 }
 
-fn row(name: Str, style: Style, now: Counts, before: Counts) {
+fn row(group: Group, now: Counts, before: Counts) {
+  (name, style) = match group {
+    :from(road) => (road.title, Style {})
+    :nerve(nerve) => (nerve.title, Style { color: palette.of_nerve(nerve) })
+    :everyone => ("All", palette.heading)
+  }
+
   start: List<Run> = [Run { text: name.pad_end(name_width), style }, number(now.departures)]
   delay = compared(now.delay_per_car(), before.delay_per_car())
   lap_rate = compared(now.laps_per_hundred(), before.laps_per_hundred())

@@ -39,6 +39,8 @@ pub fn Study.apply(edit self, change: Change) {
       and (entrance.has_bypass != was.has_bypass) == (change == :bypass(road))
   }
 
+  claim @begins_period_after(old self)
+
   match change {
     :repaint(road, turn) => @junction.entrance(road).repaint(turn)
     :bypass(road) => @junction.entrance(road).toggle_bypass()
@@ -52,6 +54,9 @@ pub fn Study.apply(edit self, change: Change) {
 
 // Empties the roads, and sends the same drivers again from the start.
 pub fn Study.restart(edit self) {
+  claim @junction.entrances == old @junction.entrances and @demand == old @demand
+  claim @begins_period_after(old self)
+
   entrances = @junction.entrances
   @junction = Junction()
   @junction.entrances = entrances
@@ -59,6 +64,16 @@ pub fn Study.restart(edit self) {
   @followed = none
   @arrivals = Arrivals(@seed)
   @begin_period()
+}
+
+// The table starts afresh, and "was" is the latest period that lasted two minutes or more.
+spec fn Study.begins_period_after(self, earlier: Study) -> Bool {
+  @current == Period {}
+    and if earlier.current.seconds >= 120 {
+      @previous == earlier.current
+    } else {
+      @previous == earlier.previous
+    }
 }
 
 fn Study.begin_period(edit self) {

@@ -1,4 +1,6 @@
 // A Session runs the view with no terminal.
+import extra/tui
+import ./drivers { Nerve }
 import ./roads { Road, Turn }
 
 const up = "\x1b[A"
@@ -17,7 +19,11 @@ fn Desk.new(columns: Int = 80, rows: Int = 24) -> Desk {
 // Returns the text on the screen after these keys are typed.
 fn Desk.press(edit self, keys: Str) -> Text {
   @session.send_keys(keys)
-  @session.render((edit provider) => with ui.View = edit provider { show(edit @app) }).text()
+  @frame().text()
+}
+
+fn Desk.frame(edit self) -> tui.Frame {
+  @session.render((edit provider) => with ui.View = edit provider { show(edit @app) })
 }
 
 fn Desk.wait(edit self, time: Duration) -> Text {
@@ -80,9 +86,10 @@ test "the map shows new arrows, and the signal's color" {
   expect desk.press("s").contains("●") and desk.press(".....").contains("○")
 }
 
-// The numbers in the table's last row.
-fn totals(screen: Str) -> List<Text> {
-  (_, some(rest)) = screen.cut_text(" All ") else panic("there's no table")
+// The numbers in one of the table's rows.
+fn figures(screen: Str, title: Str) -> List<Text> {
+  (_, some(rows)) = screen.cut_text("cars /car") else panic("there's no table")
+  (_, some(rest)) = rows.cut_text(" {title} ") else panic("there's no row for {title}")
   rest.lines()[0].words().map(word => Text(word))
 }
 
@@ -91,9 +98,50 @@ test "the table shows the counts, and a change moves its rates to the columns fo
   desk.app.study.run(600)
   counts = desk.app.study.current.tally.total
   (delay, rate) = ("{counts.delay_per_car() else -1}", "{counts.laps_per_hundred() else -1}")
-  expect totals(desk.press(""))
+  expect figures(desk.press(""), "All")
     == ["{counts.departures}", delay, "-", "{counts.extra_laps}", rate, "-"]
-  expect totals(desk.press("b")) == ["0", "-", delay, "0", "-", rate]
+  expect figures(desk.press("b"), "All") == ["0", "-", delay, "0", "-", rate]
+}
+
+test "each row shows its own drivers' figures, beside what theirs were" {
+  var desk = Desk()
+  desk.app.study.run(1800)
+  before = desk.app.study.current.tally
+  _ = desk.press("ss")
+  desk.app.study.run(1800)
+  after = desk.app.study.current.tally
+
+  rows = Road.all.map(road => (road.title, after.of_road(road), before.of_road(road)))
+    + Nerve.all.map(nerve => (nerve.title, after.of_nerve(nerve), before.of_nerve(nerve)))
+    + [("All", after.total, before.total)]
+  screen = desk.press("")
+  for (title, now, was) in rows {
+    expected: [Int?; 6] = [
+      now.departures,
+      now.delay_per_car(),
+      was.delay_per_car(),
+      now.extra_laps,
+      now.laps_per_hundred(),
+      was.laps_per_hundred(),
+    ]
+    expect figures(screen, title).map(figure => figure.to_int()) == expected
+  }
+
+  // Otherwise one row could stand in for another.
+  expect Set.of(rows.map(row => (row.2.delay_per_car(), row.2.laps_per_hundred()))).size == 8
+}
+
+test "a signal on the south turns the east's delay green and its own red" {
+  var desk = Desk()
+  desk.app.study.run(3600)
+  _ = desk.press("ssn")
+  desk.app.study.run(3600)
+  (title, color) = each(("East", tui.Color.green), ("South", tui.Color.red))
+  above_footer = desk.frame().runs()[..24 - footer_rows]
+  line = above_footer.last_where(runs => runs.any(run => run.text.contains(title)))
+    else panic("there's no such row")
+  colored = line.first_where(run => run.style.color == color) else panic("nothing has that color")
+  expect colored.text.trim() == figures(desk.press(""), title)[1]
 }
 
 test "n empties the roads and resets the clock" {
