@@ -19,3 +19,10 @@ test "drivers are numbered in turn, and their gaps go with their nerves" {
   kinds = Set.of(all.map(driver => "{driver.gap} {driver.nerve.name}")).keys().sorted()
   expect kinds == ["1 bold", "2 steady", "3 steady", "4 timid", "5 timid"]
 }
+
+test "a quarter of drivers are bold, half are steady and a quarter are timid" {
+  all = drivers_in(1, Demand.uniform(3600))
+  for (nerve, percent) in [(Nerve.bold, 25), (:steady, 50), (:timid, 25)] {
+    expect (100 * all.count(driver => driver.nerve == nerve) - percent * all.size).abs() < all.size
+  }
+}

@@ -23,6 +23,9 @@ pub fn Entrance.new() -> Entrance { Entrance {} }
 pub fn Entrance.marking(self, turn: Turn) -> Marking { @markings[Int(turn)] }
 
 pub fn Entrance.has_arrow(self, lane: Lane, turn: Turn) -> Bool {
+  // A lane lacks an arrow only if the other lane has it alone.
+  claim result == (@markings[Int(turn)] != if lane is :inner { :outer } else { :inner })
+
   match @marking(turn) {
     :inner => lane is :inner
     :outer => lane is :outer

@@ -213,6 +213,8 @@ fn Junction.admit_next(edit self, road: Road) {
 
 fn Junction.start_for(self, driver: Driver) -> Place {
   claim is_start(driver, result)
+  claim (result is :bypass(_, _))
+    == (@entrances[Int(driver.from)].has_bypass and driver.turn is :right)
   claim if result is :approach(from, chosen, _) { @entrance(from).has_arrow(chosen, driver.turn) }
 
   road = driver.from

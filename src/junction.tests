@@ -57,3 +57,15 @@ test "a signal holds a car until it turns green" {
   _ = junction.run(1)
   expect not junction.is_red(:west) and junction.traffic.cars[0].place == :ring(:outer, 7)
 }
+
+test "with a choice of lanes, a driver goes by the cars on their own road" {
+  (road, busy_road) = (each(Road.all), each(Road.all))
+  busy_turn = each(Turn.left, Turn.right)
+  var junction = Junction()
+  junction.send(platoon(2, busy_road, busy_turn))
+  _ = junction.run(1)
+  junction.send(platoon(1, road, :ahead))
+
+  lane: Lane = if busy_road == road and busy_turn is :right { :inner } else { :outer }
+  expect junction.traffic.cars[2].place == :approach(road, lane, 0)
+}

@@ -32,11 +32,14 @@ pub fn Study.apply(edit self, change: Change) {
   // No change moves a car or takes one away, on the map or beyond it.
   claim @junction.is_same_but_for_entrances(old @junction)
 
-  // Only its own change alters a road's signal or its bypass.
+  // Only its own change alters a road's signal, its bypass or one of its arrows.
   claim every road: Road {
     (was, entrance) = (old @junction.entrances[Int(road)], @junction.entrances[Int(road)])
     (entrance.red_seconds != was.red_seconds) == (change == :signal(road))
       and (entrance.has_bypass != was.has_bypass) == (change == :bypass(road))
+      and every turn: Turn {
+        (entrance.marking(turn) != was.marking(turn)) == (change == :repaint(road, turn))
+      }
   }
 
   claim @begins_period_after(old self)
