@@ -56,3 +56,11 @@ test "one extra lap is worse than any wait, and the longer wait settles a tie" {
   expect worst_off(queued)?.car == queued[1]
   expect worst_off(each(queued + [circling], [circling] + queued))?.car == circling
 }
+
+test "a driver at the line is at a red light only until it turns green" {
+  (presses, expected) = each((1, "giving way"), (2, "at a red light"))
+  var site = Junction()
+  for _ in 0..presses { site.entrance(:north).next_signal() }
+  for _ in 0..5 { run_second(edit site) }
+  expect Followed { car: site.traffic.cars[0] }.activity(site) == expected
+}

@@ -9,6 +9,7 @@ import ./map
 import ./palette
 import ./plan
 import ./results
+import ./study { Study }
 import ./trails
 import ./wording
 
@@ -20,6 +21,9 @@ const least_rows = plan.least_rows + footer_rows
 
 // This runs again after every key or timer, so the state changes only inside their handlers.
 pub fn show(edit app: App) {
+  // The roads are only emptied on request.
+  claim never uses Study.restart except [run_clock]
+
   ui.with_size((columns, rows) => {
     if columns < least_columns or rows < least_rows {
       ui.text("Enlarge the terminal to {least_columns}×{least_rows}, or press q to quit.")

@@ -1,5 +1,6 @@
 // A Session runs the view with no terminal.
 import extra/tui
+import ./cars { Car }
 import ./drivers { Nerve }
 import ./roads { Road, Turn }
 
@@ -150,6 +151,27 @@ test "n empties the roads and resets the clock" {
   expect desk.press("n").contains("5×  0:00:00") and desk.app.study.junction.traffic.cars.is_empty()
 }
 
+// Where every car is, and how many are queuing beyond the map.
+fn Desk.cars(self) -> (List<Car>, List<Size>) {
+  site = @app.study.junction
+  (site.traffic.cars, Road.all.map(road => site.backlog(road)))
+}
+
+test "while it's paused, only n and the dot move a car or take one away" {
+  var desk = Desk()
+  _ = desk.press(" ssss")
+  desk.app.study.run(300)
+  before = desk.cars()
+  expect desk.app.study.junction.backlog(:south) > 0
+
+  for road_key in [down, left, up, right] {
+    for keys in ["l", "a", "r", "b", "b", "s", "t", "w", "+", "-", "d0\rd", "d7\x1b", "??"] {
+      _ = desk.press(road_key + keys)
+      expect desk.cars() == before
+    }
+  }
+}
+
 test "a long red light fills that road's graph, and the change is marked" {
   var desk = Desk()
   expect desk.press("ssssb").contains("←↑│↑→ bs")
@@ -180,11 +202,39 @@ test "moving or finishing sets a flow, Backspace corrects it and Escape drops it
   expect desk.press("d77\x1b").contains("extra laps") and desk.flows() == expected
 }
 
+test "typing a flow starts the table afresh only if it's a new one" {
+  (flow, period) = each(("400", "Last 0:01:00"), ("401", "Last 0:00:00"))
+  var desk = Desk()
+  desk.app.study.run(60)
+  expect desk.press("d{flow}d").contains(period)
+}
+
 test "a flow that's too large is refused, and the form stays open" {
   var desk = Desk()
   before = desk.flows()
   screen = desk.press("d" + each("3601", "10000", "9999999999999999999999") + each("\r", "d"))
   expect screen.contains("Not set: a flow is 0 to 3600.") and desk.flows() == before
+}
+
+test "t trails a driver from the road that's picked" {
+  (key, road) = each((up, Road.north), (right, Road.east), (down, Road.south), (left, Road.west))
+  var desk = Desk()
+  desk.app.study.apply(:flow(road, :left, 3600))
+  desk.app.study.run(60)
+  _ = desk.press("{key}t")
+  expect desk.app.study.followed?.car.driver.from == road
+}
+
+test "w trails the driver who's worst off of all on the map" {
+  var desk = Desk()
+  for _ in 0..10 {
+    desk.app.study.run(60)
+    _ = desk.press("w")
+    worst = desk.app.study.followed?.car else panic("nobody is trailed")
+    for car in desk.app.study.junction.traffic.cars {
+      expect (car.extra_laps, car.delay()) <= (worst.extra_laps, worst.delay())
+    }
+  }
 }
 
 test "a trail stays on the map after its driver has gone, until it's put away" {
