@@ -67,3 +67,4 @@ fn number(value: Int?, style: Style = Style {}) -> Run {
 
 expect [79, 80, 120, 121].map(now => verdict(now, 100)) == [:green, :usual, :usual, :red]
 expect verdict(2, 0) == :usual and verdict(50, none) == :usual
+expect verdict(3, 0) == :red and verdict(0, 3) == :green

@@ -52,3 +52,19 @@ test "a starved road's delay is never longer than the run" {
   expect 0 < east.departures < east.arrivals / 4
   expect 900 < delay(counts, :east) <= 3600
 }
+
+test "the graphs get each road's longest queue in every 15 seconds, until a restart" {
+  var experiment = Study(1), queues = List<List<Size>>()
+  for _ in 0..150 {
+    experiment.run(1)
+    queues.push(Road.all.map(road => experiment.junction.queue(road)))
+  }
+
+  for road in Road.all {
+    peaks = queues.chunks(15).map(seconds => seconds.map(all => all[Int(road)]).max())
+    expect experiment.history.latest(99).map(sample => some(sample.peak(road))) == peaks
+  }
+
+  experiment.restart()
+  expect experiment.history == History()
+}

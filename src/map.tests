@@ -1,0 +1,86 @@
+import ./drivers { Driver }
+import ./roads { Turn }
+import ./tally { Tally }
+
+const smallest = Projection(plan.least_columns, plan.least_rows)
+
+fn picture(site: Junction, followed: Car? = none) -> Frame {
+  var frame = Frame((plan.least_columns, plan.least_rows))
+  draw(edit frame, site, :south, followed)
+  frame
+}
+
+// The character at a point of the plan, and its style.
+fn mark_at(frame: Frame, point: Point) -> (Char, Style) {
+  (column, row) = smallest.locate(point)
+  frame.runs()[row].flat_map(run => run.text.char_list().map(mark => (mark, run.style)))[column]
+}
+
+fn run(edit site: Junction, seconds: Size, arriving: [Driver] = []) {
+  var counts = Tally()
+  _ = site.step(arriving, edit counts)
+  for _ in 1..seconds { _ = site.step([], edit counts) }
+}
+
+fn driver(from: Road, turn: Turn, nerve: Nerve = :bold) -> Driver {
+  Driver { number: 1, from, turn, nerve, gap: nerve.most_gap }
+}
+
+test "each road lies on its own side of the map, and the arrows to it point that way" {
+  (from, letter, x, y, arrow) = each(
+    (Road.west, 'N', 0.0, -9.0, '↑'),
+    (Road.north, 'E', 9.0, 0.0, '→'),
+    (Road.east, 'S', 0.0, 9.0, '↓'),
+    (Road.south, 'W', -9.0, 0.0, '←'),
+  )
+  frame = picture(Junction())
+  expect mark_at(frame, Point { x, y }).0 == letter
+  expect mark_at(frame, center_of(:approach(from, :inner, 1))).0 == arrow  // for the left turn
+}
+
+test "a lamp shows its own road's signal" {
+  road = each(Road.all)
+  (seconds, lamp, color) = each((4, '●', Color.red), (5, '○', Color.green), (30, '●', Color.red))
+  var site = Junction()
+  site.entrance(road).next_signal()
+  run(edit site, seconds)
+  (mark, style) = mark_at(picture(site), plan.on_road(road, 0.0, 7.0))
+  expect mark == lamp and style.color == color
+}
+
+test "a car has its driver's color, and a small letter if they're timid" {
+  (nerve, letter) = each((Nerve.bold, 'S'), (Nerve.steady, 'S'), (Nerve.timid, 's'))
+  var site = Junction()
+  run(edit site, 1, [driver(:north, :ahead, nerve)])
+  (mark, style) = mark_at(picture(site), center_of(:approach(:north, :outer, 0)))
+  expect mark == letter and style.background == palette.of_nerve(nerve)
+}
+
+test "the number at the map's edge counts the cars that aren't on it" {
+  var site = Junction()
+  for _ in 0..4 { site.entrance(:west).next_signal() }
+  run(edit site, 15, List.filled(42, driver(:west, :left)))
+  expect site.traffic.cars.size == 5 and picture(site).text().contains("+37")
+}
+
+test "a bypass that's been removed is drawn until its last car is through" {
+  var site = Junction()
+  site.entrance(:east).toggle_bypass()
+  run(edit site, 1, [driver(:east, :right)])
+  site.entrance(:east).toggle_bypass()
+  expect Road.all.filter(road => shows_bypass(site, road)) == [:east]
+  run(edit site, 9)
+  expect picture(site).runs() == picture(Junction()).runs()
+}
+
+test "a trail changes color where its driver missed their exit" {
+  var site = Junction()
+  run(edit site, 7, [driver(:north, :left, :timid)])
+  run(edit site, 19, [driver(:west, :ahead)])
+  frame = picture(site, site.traffic.cars[0])
+  colors = [0, 1].map(past => {
+    mark_at(frame, center_of(:ring(:inner, Road.east.exit_cell + past))).1.color
+  })
+
+  expect colors == [palette.trail, palette.lapped_trail]
+}
