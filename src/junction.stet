@@ -176,7 +176,12 @@ fn Junction.join_backlogs(edit self, arriving: [Driver]) {
     @presence(driver) == (old self).presence(driver) + arriving.count_of(driver)
   }
 
-  for driver in arriving {
+  for index, driver in arriving {
+    // Without this, the proof takes a long search.
+    invariant every other: Driver {
+      @presence(other) == (old self).presence(other) + arriving[..index].count_of(other)
+    }
+
     @backlogs[Int(driver.from)].push_back(Waiting { driver, since: @now })
     @backlog_nerves[Int(driver.from)][Int(driver.nerve)] += 1
   }
@@ -185,11 +190,7 @@ fn Junction.join_backlogs(edit self, arriving: [Driver]) {
 fn Junction.admit_from_backlogs(edit self) {
   claim @has_same_drivers_and_laps(old self)
 
-  for road in Road.all {
-    invariant @has_same_drivers_and_laps(old self)
-
-    @admit_next(road)
-  }
+  for road in Road.all { @admit_next(road) }
 }
 
 spec fn Junction.has_same_drivers_and_laps(self, other: Junction) -> Bool {
