@@ -56,3 +56,13 @@ test "a red light holds its own entrance, and the queue fills the lane" {
   expect not traffic.admit(traffic.cars[0].driver, :approach(:west, :outer, 0), 0)
   expect traffic.run(30).size == 5
 }
+
+test "a driver goes round again rather than move out on the tail of a car that's turning off" {
+  var traffic = Traffic()
+  traffic.send(:north, :left, :inner)
+  _ = traffic.run(5)
+  traffic.send(:west, :ahead, :outer)  // It stays one cell in front, as far as their shared exit.
+
+  departed = traffic.run(60).sorted_by(car => car.driver.number)
+  expect departed.map(car => (car.extra_laps, car.seconds_stopped)) == [(1, 0), (0, 0)]
+}
