@@ -13,7 +13,7 @@
 2. A driver enters the ring or changes lanes only when the gap meets that driver's own requirement.
 3. A car leaves only by its intended exit.
 4. Every extra lap is counted.
-5. No car vanishes or is stranded, whatever is repainted while it's on the road.
+5. No car vanishes or is stranded, whatever is changed while it's on the map or queuing beyond it.
 6. Nobody enters on a red light.
 
 ## Other rules
@@ -35,6 +35,7 @@
 - Delay is the time spent standing still, plus 24 seconds for each extra lap. The table counts both
   as they happen, for cars that haven't left too. Delay is divided by the cars that came or those
   that left, whichever are more, and laps by those that left.
+- Typing the flow that's already set isn't a change, so the table keeps counting.
 - A period of under two simulated minutes doesn't replace the "was" figures.
 - A figure turns green or red when it differs from "was" by more than a fifth, and by more than 2.
 - A column of a graph is the longest queue in 15 seconds.

@@ -32,21 +32,32 @@ hour again. The east's delay falls by more than half, and the south pays for it.
 (→ `b`) or a second left arrow (→ `l`) do better, and what happens to the timid?
 
 ## What's proved
-For any flows, and any changes made while the traffic runs:
-- Two cars never share a cell.
-- A driver enters the ring or changes lanes only with their own gap clear in each lane that they
-  join or cross. A driver who looks for a gap and has one takes it. When they look is only tested.
-- A car leaves only by its intended exit. Which road each turn leads to is only tested.
-- A car's extra laps account for all that it drives on the ring beyond the shortest way, and each
-  second adds every new lap to the total.
-- In each second, the number of cars in the junction changes only by those that arrive and leave.
-- The lane that a driver picks has the arrow for their turn, and repainting never moves a car.
-- Nobody enters from a road that's held at red. Which roads are held, and when, is only tested.
+These hold for any flows, and any changes made while the traffic runs.
 
-These say nothing of a run that crashes. Indexes and sums are checked at run time.
+| Proved | Where the proof stops, and only tests go on |
+|-|-|
+| Two cars never share a cell. | That no two cells are drawn in the same spot. |
+| A driver enters the ring or changes lanes only with their own gap clear in each lane that they join or cross, at the moment when they move. | Which gaps go with which nerve. |
+| A driver who looks for a gap and has one takes it, unless their light is red. On the inner lane, they want one just when their exit is next. | That each driver gets to look in every second, and in what order. |
+| A car moves only to an adjoining cell, and leaves only by its intended exit. That's the road to its left, ahead or to its right by the compass. | That the roads and arrows are drawn on the right sides. |
+| A car's extra laps account for all that it drives on the ring beyond the shortest way. | The laps that are drawn on the car and its trail. |
+| Each second adds every new lap, arrival, departure and car that's standing still to its own road's row, its own nerve's row and the total, and to no other row. | That a car is marked as standing still just when it didn't move, and that a period keeps these counts from one second to the next. |
+| In each second, every driver who has come stays on the map or in the queue beyond it, unless they leave by their exit. No change to an arrow, a bypass, a signal or a flow moves a car or takes one away. No cell is a dead end. | That everyone gets out once no more cars come, and that `n` is the only key that empties the roads. |
+| Nobody enters on red. A road is held just for the first 5, 10, 15 or 20 seconds of every 30, as its own signal is set, and never without one. | That the lamp on the map agrees. |
+| A change alters the arrow, bypass or signal that it names, and no other. A rerun keeps them all, and the flows. | Which change each key makes, and that a flow is set as it's typed. |
+| The lane that a driver picks has the arrow for their turn. They pick the bypass just when it's open and they're turning right. | The choice between two lanes that both have the arrow. |
+| Delay is shared among the cars that came or those that left, whichever are more, and laps among those that left, to the nearest whole number. | Which column each figure is printed in, and its color. |
+| Each row is given its own drivers' counts, for now and for "was". A change or a rerun starts the counts afresh, and the period that it ends becomes "was" if it lasted two minutes or more. | That all eight rows are drawn, under the right names. |
+| The driver who's worst off has the most extra laps, and of those the most delay. | That `w` picks from all the cars on the map, and that the trail keeps up. |
+
+The compiler also checks that no code moves a car except in the step that these proofs cover.
+
+The proofs say nothing of a run that crashes. Indexes, sums and the range of a typed flow are checked
+at run time.
 
 ## What's only tested
-An observer that watches the cars, while the junction is changed at random, checks that everyone
-gets out in the end, that the ring never stops, and that the delays and each row of the table agree
-with its own counts. Example tests cover the rate of arrivals, the choice between two lanes,
-bypasses, the comparison with "was", the trails, the keys and what's drawn.
+An observer watches the cars while arrows, bypasses, signals and flows are changed at random. It
+checks that everyone gets out in the end and that the ring never stops. It keeps its own counts of
+each driver's delay, each queue, and each row's figures for now and for "was", and they have to
+agree. Example tests cover the rest of the right-hand column, and the rate of arrivals, the mix of
+nerves and the graphs.
