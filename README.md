@@ -42,7 +42,7 @@ These hold for any flows, and any changes made while the traffic runs.
 | A car moves only to an adjoining cell, and leaves only by its intended exit. That's the road to its left, ahead or to its right by the compass. | That the roads and arrows are drawn on the right sides. |
 | A car's extra laps account for all that it drives on the ring beyond the shortest way. | The laps that are drawn on the car and its trail. |
 | Each second adds every new lap, arrival, departure and car that's standing still to its own road's row, its own nerve's row and the total, and to no other row. | That a car is marked as standing still just when it didn't move, and that a period keeps these counts from one second to the next. |
-| In each second, every driver who has come stays on the map or in the queue beyond it, unless they leave by their exit. No change to an arrow, a bypass, a signal or a flow moves a car or takes one away. No cell is a dead end. | That everyone gets out once no more cars come, and that `n` is the only key that empties the roads. |
+| In each second, every driver who has come stays on the map or in the queue beyond it, unless they leave by their exit. No change to an arrow, a bypass, a signal or a flow moves a car or takes one away. No cell is a dead end. | That a queued car moves onto the map, that everyone gets out once no more cars come, and that `n` is the only key that empties the roads. |
 | Nobody enters on red. A road is held just for the first 5, 10, 15 or 20 seconds of every 30, as its own signal is set, and never without one. | That the lamp on the map agrees. |
 | A change alters the arrow, bypass or signal that it names, and no other. A rerun keeps them all, and the flows. | Which change each key makes, and that a flow is set as it's typed. |
 | The lane that a driver picks has the arrow for their turn. They pick the bypass just when it's open and they're turning right. | The choice between two lanes that both have the arrow. |
