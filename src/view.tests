@@ -216,6 +216,13 @@ test "a flow that's too large is refused, and the form stays open" {
   expect screen.contains("Not set: a flow is 0 to 3600.") and desk.flows() == before
 }
 
+test "a flow with a point or a minus sign is refused, and not read as another number" {
+  var desk = Desk()
+  before = desk.flows()
+  screen = desk.press("d" + each("41.5", "41,5", "-50", "1e3", "10 20") + "\r")
+  expect desk.flows() == before and screen.contains("Not set")
+}
+
 test "t trails a driver from the road that's picked" {
   (key, road) = each((up, Road.north), (right, Road.east), (down, Road.south), (left, Road.west))
   var desk = Desk()
