@@ -223,6 +223,19 @@ test "a flow with a point or a minus sign is refused, and not read as another nu
   expect desk.flows() == before and screen.contains("Not set")
 }
 
+test "whatever character is typed in a flow, it's set as typed or refused, and nothing else changes" {
+  keys = List.filled_by(95, index => Char(u8(32 + index))) + ['½', '−', '五']
+  key = each(keys.filter(other => other is not 'd' | 'q' | '?'))
+  typed = if key is ' ' | 'n' { "1{key}2" } else { each("1{key}2", "{key}12") }
+
+  var desk = Desk(), expected = desk.flows()
+  desk.app.study.run(10)
+  screen = desk.press("d{typed}\r")
+  if key.is_digit() { expected[6] = typed.to_int() else panic("it's all digits") }
+  expect desk.flows() == expected and screen.contains("Not set") == not key.is_digit()
+  expect screen.contains("5×  0:00:10")
+}
+
 test "t trails a driver from the road that's picked" {
   (key, road) = each((up, Road.north), (right, Road.east), (down, Road.south), (left, Road.west))
   var desk = Desk()
