@@ -30,8 +30,10 @@
 - Beyond the map, a road has one lane, so a driver whose lane is full holds up all those behind.
 - With a bypass open, every right turn uses it. It has its own lane out, so it needs no gap.
 - A signal is red for the first 5, 10, 15 or 20 seconds of every 30. All signals keep the same time.
-- A flow is 0 to 3,600 cars an hour, which is a car every second. More is refused. Cars arrive at
-  random, and the same seed and flows bring the same drivers.
+- A flow is 0 to 3,600 cars an hour, which is a car every second. More is refused, and so is anything
+  but digits. Pasted text is ignored.
+- In the form, `d`, `q` and `?` always work, and Space and `n` do until a flow has been begun.
+- Cars arrive at random, and the same seed and flows bring the same drivers.
 - Delay is the time spent standing still, plus 24 seconds for each extra lap. The table counts both
   as they happen, for cars that haven't left too. Delay is divided by the cars that came or those
   that left, whichever are more, and laps by those that left.

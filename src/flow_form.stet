@@ -14,10 +14,7 @@ pub fn Form.new(from: Road) -> Form { Form { from } }
 
 // Returns whether the form stays open.
 pub fn Form.handle_keys(edit self, edit experiment: Study) -> Bool {
-  for digit in "0123456789".chars {
-    if ui.is_pressed(:char(digit)) { @type_digit(digit) }
-  }
-
+  ui.on_event(event => event is :key(:char(key), :plain) and @type_key(key))
   if ui.is_pressed(:backspace) { _ = @typed.pop() }
   if ui.is_pressed(:up) { @move(-Turn.all.size, edit experiment) }
   if ui.is_pressed(:down) { @move(Turn.all.size, edit experiment) }
@@ -27,19 +24,24 @@ pub fn Form.handle_keys(edit self, edit experiment: Study) -> Bool {
   not ui.is_pressed(:escape)
 }
 
-fn Form.type_digit(edit self, digit: Char) {
-  @is_refused = false
-  if @typed == "0" { @typed.clear() }
+// Returns false for a shortcut. Any other key goes in the cell, so that 41.5 can't be read as 415.
+fn Form.type_key(edit self, key: Char) -> Bool {
+  if key is 'd' | 'q' | '?' or (key is ' ' | 'n' and @typed.is_empty()) { return false }
 
-  // A number that fills the cell is already too large, so no digit is dropped from a valid one.
-  if @typed.size < cell_digits { @typed.push_char(digit) }
+  @is_refused = false
+  if @typed == "0" and key.is_digit() { @typed.clear() }
+
+  // Whatever fills the cell can't be a flow, so nothing is dropped from a valid one.
+  if @typed.size < cell_digits { @typed.push_char(key) }
+  true
 }
 
 // Sets the flow, if one has been typed. Returns false if it's refused.
 fn Form.submit(edit self, edit experiment: Study) -> Bool {
   @is_refused = false
-  number = replace(edit @typed, "").to_int() else return true
-  flow = Flow.of(number) else {
+  if @typed.is_empty() { return true }
+
+  flow = parse_flow(replace(edit @typed, "")) else {
     @is_refused = true
     return false
   }
@@ -47,6 +49,8 @@ fn Form.submit(edit self, edit experiment: Study) -> Bool {
   if flow != experiment.demand.flow(@from, @turn) { experiment.apply(:flow(@from, @turn, flow)) }
   true
 }
+
+fn parse_flow(text: Str) -> Flow? { Flow.of(try text.parse_digits(10)) }
 
 // Cells are counted in reading order, and the first comes after the last.
 fn Form.move(edit self, cells: Int, edit experiment: Study) {
@@ -67,7 +71,7 @@ pub fn Form.show(self, flows: Demand) {
 
   ui.label("")
   if @is_refused {
-    ui.label("Not set: a flow is 0 to {max_flow}.", style: Style { color: :red, bold: true })
+    ui.label("Not set: use digits only, 0 to {max_flow}.", style: Style { color: :red, bold: true })
   }
 }
 

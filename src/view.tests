@@ -213,7 +213,7 @@ test "a flow that's too large is refused, and the form stays open" {
   var desk = Desk()
   before = desk.flows()
   screen = desk.press("d" + each("3601", "10000", "9999999999999999999999") + each("\r", "d"))
-  expect screen.contains("Not set: a flow is 0 to 3600.") and desk.flows() == before
+  expect screen.contains("Not set: use digits only, 0 to 3600.") and desk.flows() == before
 }
 
 test "a flow with a point or a minus sign is refused, and not read as another number" {
@@ -234,6 +234,13 @@ test "whatever character is typed in a flow, it's set as typed or refused, and n
   if key.is_digit() { expected[6] = typed.to_int() else panic("it's all digits") }
   expect desk.flows() == expected and screen.contains("Not set") == not key.is_digit()
   expect screen.contains("5×  0:00:10")
+}
+
+test "between flows, the form lets the student pause, rerun and read the help" {
+  (key, shown) = each((" ", "paused  0:00:10"), ("n", "5×  0:00:00"), ("?", "Help"))
+  var desk = Desk()
+  desk.app.study.run(10)
+  expect desk.press("d7\r{key}").contains(shown) and desk.app.form is not none
 }
 
 test "t trails a driver from the road that's picked" {
@@ -278,7 +285,13 @@ test "the help fits the smallest screen, and the traffic waits for it" {
 test "no keys upset the program, or cut off a line" (choices: [u8; 16]) {
   var desk = Desk()
   for choice in choices {
-    events = desk.session.active_events().filter(event => event != :key(:char('q'), :plain))
+    var events = desk.session.active_events().filter(event => event != :key(:char('q'), :plain))
+
+    // The session doesn't list what can be typed in the form.
+    if desk.app.form is not none {
+      for digit in "0123456789".chars { events.push(:key(:char(digit), :plain)) }
+    }
+
     desk.session.send_event(events[choice % events.size])
     desk.app.study.run(20)
     expect not desk.press("").contains("…")
