@@ -46,6 +46,22 @@ test "a restart keeps the markings, and brings the same drivers" {
   expect experiment.previous?.seconds == 500
 }
 
+test "a restart brings the same drivers after the student has entered her own flows" {
+  var experiment = Study(1)
+  experiment.run(60)
+  experiment.apply(:flow(:south, :left, 800))
+  experiment.run(3600)
+  first = experiment.current.tally
+
+  experiment.restart()
+  experiment.run(60)
+  experiment.apply(:signal(:south))
+  experiment.run(3600)
+  again = experiment.current.tally
+  expect Road.all.map(road => again.of_road(road).arrivals)
+    == Road.all.map(road => first.of_road(road).arrivals)
+}
+
 test "a starved road's delay is never longer than the run" {
   counts = after_an_hour([:flow(:south, :left, 3600), :flow(:east, :ahead, 3600)])
   east = counts.of_road(:east)
