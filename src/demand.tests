@@ -26,3 +26,25 @@ test "a quarter of drivers are bold, half are steady and a quarter are timid" {
     expect (100 * all.count(driver => driver.nerve == nerve) - percent * all.size).abs() < all.size
   }
 }
+
+fn Arrivals.next_between(edit self, demand: Demand, from: Road, turn: Turn) -> List<(Nerve, Int)> {
+  @next_second(demand)
+    .filter(driver => driver.from == from and driver.turn == turn)
+    .map(driver => (driver.nerve, Int(driver.gap)))
+}
+
+test "who comes between two roads doesn't depend on other flows, or on earlier ones" (
+  seed: u8,
+  earlier: Demand,
+  others: Demand,
+  from: Road,
+  turn: Turn,
+) {
+  usual = Demand.uniform(1800)
+  var changed = others, first = Arrivals(seed), second = Arrivals(seed)
+  changed.set(from, turn, 1800)
+  for _ in 0..10 { _ = (first.next_second(usual), second.next_second(earlier)) }
+  for _ in 0..20 {
+    expect first.next_between(usual, from, turn) == second.next_between(changed, from, turn)
+  }
+}
