@@ -33,7 +33,8 @@
 - A flow is 0 to 3,600 cars an hour, which is a car every second. More is refused, and so is anything
   but digits. Pasted text is ignored.
 - In the form, `d`, `q` and `?` always work, and Space and `n` do until a flow has been begun.
-- Cars arrive at random, and the same seed and flows bring the same drivers.
+- Cars arrive at random. Who comes between two roads in a given second depends only on the seed and
+  on that pair's flow at the time. A rerun has the present flows from its start.
 - Delay is the time spent standing still, plus 24 seconds for each extra lap. The table counts both
   as they happen, for cars that haven't left too. Delay is divided by the cars that came or those
   that left, whichever are more, and laps by those that left.

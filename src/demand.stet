@@ -34,20 +34,27 @@ pub fn Arrivals.next_second(edit self, demand: Demand) -> List<Driver> {
   var arriving = List<Driver>()
   for from in Road.all {
     for turn in Turn.all {
-      if @rng.below(max_flow) < demand.flow(from, turn) { arriving.push(@new_driver(from, turn)) }
+      comes = @rng.below(max_flow) < demand.flow(from, turn)
+
+      // A driver is drawn even if they don't come, so that no flow affects the numbers that follow.
+      driver = @draw_driver(from, turn)
+      if comes {
+        arriving.push(driver)
+        @count += 1
+      }
     }
   }
 
   arriving
 }
 
-fn Arrivals.new_driver(edit self, from: Road, turn: Turn) -> Driver {
+fn Arrivals.draw_driver(edit self, from: Road, turn: Turn) -> Driver {
   nerve: Nerve = match @rng.below(4) {
     0 => :bold
     1 => :timid
     else => :steady
   }
 
-  @count += 1
-  Driver { number: @count, from, turn, nerve, gap: @rng.between(nerve.least_gap, nerve.most_gap) }
+  gap = @rng.between(nerve.least_gap, nerve.most_gap)
+  Driver { number: @count + 1, from, turn, nerve, gap }
 }
