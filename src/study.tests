@@ -6,7 +6,7 @@ fn after_an_hour(changes: [Change]) -> Tally {
 }
 
 fn delay(counts: Tally, road: Road) -> Int {
-  counts.of_road(road).delay_per_car() else panic("nobody got out")
+  counts.of_road(road).delay_per_car() else panic("no delay is shown")
 }
 
 test "at the start, the east is starved and timid drivers circle most" {
@@ -67,6 +67,16 @@ test "a starved road's delay is never longer than the run" {
   east = counts.of_road(:east)
   expect 0 < east.departures < east.arrivals / 4
   expect 900 < delay(counts, :east) <= 3600
+}
+
+test "a starved road's delay is shown, and is no longer than the run, after its flows are cut" {
+  var experiment = Study(1)
+  experiment.apply(:flow(:south, :left, 3600))
+  experiment.apply(:flow(:east, :ahead, 3600))
+  experiment.run(3600)
+  for turn in Turn.all { experiment.apply(:flow(:east, turn, 0)) }
+  experiment.run(each(3600, 1))
+  expect 900 < delay(experiment.current.tally, :east) <= experiment.junction.now
 }
 
 test "the graphs get each road's longest queue in every 15 seconds, until a restart" {
