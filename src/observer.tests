@@ -11,10 +11,16 @@ import ./tally { Counts }
 // `place` is none while the car is beyond the map.
 type Record { driver: Driver, place: Place? = none, stood: Size = 0, laps: Size = 0 }
 
+fn Record.delay(self) -> Int { @stood + 24 * @laps }
+
 type Event = came | stood | lapped | left
 
 // The observer's own table, for the time between two changes.
-type Sheet { seconds: Size = 0, marks: [[[Size; 4]; 3]; 4] = [[[0; 4]; 3]; 4] }
+type Sheet {
+  seconds: Size = 0,
+  marks: [[[Size; 4]; 3]; 4] = [[[0; 4]; 3]; 4],
+  finished: List<Record> = [],
+}
 
 fn Sheet.mark(edit self, driver: Driver, event: Event) {
   @marks[Int(driver.from)][Int(driver.nerve)][Int(event)] += 1
@@ -89,7 +95,7 @@ fn Observer.watch_second(edit self, edit experiment: Study) {
 
       record.see(car.place, edit @sheet)
       expect car.driver == driver
-      expect car.extra_laps == record.laps and car.delay() == record.stood + 24 * record.laps
+      expect car.extra_laps == record.laps and car.delay() == record.delay()
     } else if before is none {
       record.see(none, edit @sheet)
       beyond_map[Int(driver.from)] += 1
@@ -132,6 +138,7 @@ fn Observer.see_off(edit self, driver: Driver) {
   expect record.place == :exit(intended, 4)
     or record.place == :bypass(Road.all[(Int(intended) + 1) % 4], 8)
   @sheet.mark(driver, :left)
+  @sheet.finished.push(record)
 }
 
 fn check_move(site: Junction, occupied: Set<Place>, before: Place, car: Car, is_red: Bool) {
@@ -176,6 +183,23 @@ fn check_gap(occupied: Set<Place>, car: Car, lane: Lane, cell: Int, later: [Plac
 fn Observer.check_tables(self, experiment: Study) {
   @sheet.check(experiment.current)
   @earlier_sheet.check(experiment.previous else Period {})
+
+  (seen, rows) = (@sheet.finished + @present.values(), experiment.current.tally)
+  check_delay(rows.total, seen)
+  for road in Road.all {
+    check_delay(rows.of_road(road), seen.filter(record => record.driver.from == road))
+  }
+
+  for nerve in Nerve.all {
+    check_delay(rows.of_nerve(nerve), seen.filter(record => record.driver.nerve == nerve))
+  }
+}
+
+// A row shows a delay just when it has had drivers, and never more than one of them has lost.
+fn check_delay(row: Counts, seen: [Record]) {
+  expect (row.delay_per_car() is none) == seen.is_empty()
+  shown = row.delay_per_car() else return
+  expect seen.any(record => record.delay() >= shown)
 }
 
 fn observe(seed: u8, changes: [Change], seconds_apart: Size = 20) {
