@@ -36,8 +36,8 @@
 - Cars arrive at random. Who comes between two roads in a given second depends only on the seed and
   on that pair's flow at the time. A rerun has the present flows from its start.
 - Delay is the time spent standing still, plus 24 seconds for each extra lap. The table counts both
-  as they happen, for cars that haven't left too. Delay is divided by the cars that came or those
-  that left, whichever are more, and laps by those that left.
+  as they happen, for cars that haven't left too. Delay per car is the mean for every driver who
+  has been here since the last change, and includes what they had lost before it.
 - Typing the flow that's already set isn't a change, so the table keeps counting.
 - A period of under two simulated minutes doesn't replace the "was" figures.
 - A figure turns green or red when it differs from "was" by more than a fifth, and by more than 2.

@@ -24,7 +24,8 @@ so a driver who finds no gap to move out goes once more around.
 
 The graphs show each entrance's queue, with ▲ at your changes. The table counts since the last
 change, by the road that drivers came from and by nerve: the cars that got out, the seconds lost per
-car, and the extra laps, in all and for every 100 cars. "was" is the same figure before the change.
+car, and the extra laps, in all and for every 100 cars that got out. A driver who was already here
+brings along the seconds that they had lost. "was" is the same figure before the change.
 
 **Something to try.** The east starts out starved by the stream from the south. Speed up, and let
 an hour pass on the clock. Then pause, press `s` `s` `n` to put a signal on the south, and run the
@@ -46,7 +47,7 @@ These hold for any flows, and any changes made while the traffic runs.
 | Nobody enters on red. A road is held just for the first 5, 10, 15 or 20 seconds of every 30, as its own signal is set, and never without one. | That the lamp on the map agrees. |
 | A change alters the arrow, bypass or signal that it names, and no other. A rerun keeps them all, and the flows. | Which change each key makes, and that a flow is set as it's typed. |
 | The lane that a driver picks has the arrow for their turn. They pick the bypass just when it's open and they're turning right. | The choice between two lanes that both have the arrow. |
-| Delay is shared among the cars that came or those that left, whichever are more, and laps among those that left, to the nearest whole number. | Which column each figure is printed in, and its color. |
+| Delay is shared among the cars that were here at the change and those that came since, and laps among those that left, to the nearest whole number. | That each car that was here goes in its own rows, with what it had lost. Which column each figure is printed in, and its color. |
 | Each row is given its own drivers' counts, for now and for "was". A change or a rerun starts the counts afresh, and the period that it ends becomes "was" if it lasted two minutes or more. | That all eight rows are drawn, under the right names. |
 | The driver who's worst off has the most extra laps, and of those the most delay. | That `w` picks from all the cars on the map, and that the trail keeps up. |
 

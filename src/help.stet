@@ -16,8 +16,9 @@ const page = """
   n       empty the roads, and rerun the same drivers
 
   The table counts since your last change, which is ▲ under the graphs.
-  "cars" got out, "/car" is the seconds lost per car, "all" is the extra
-  laps, "/100" is those for 100 cars, and "was" is from before the change.
+  "cars" got out, "/car" is the seconds lost per car on its whole trip so
+  far, "all" is the extra laps, "/100" is those for 100 cars that got out,
+  and "was" is from before the change.
   """
 
 // Returns whether the page stays open.

@@ -85,6 +85,34 @@ pub spec fn Junction.is_same_but_for_entrances(self, other: Junction) -> Bool {
   identical(self, Junction { ..other, entrances: @entrances })
 }
 
+// A tally that starts now, with the drivers who are here.
+pub fn Junction.start_tally(self) -> Tally {
+  claim result.is_fresh() and result.total.carried_over.cars == @population()
+
+  var counts = Tally()
+  for index, car in @traffic.cars {
+    invariant counts.is_fresh() and counts.total.carried_over.cars == index
+
+    counts.carry_over(car.driver, car.delay())
+  }
+
+  for done, backlog in @backlogs {
+    invariant counts.is_fresh()
+    invariant counts.total.carried_over.cars
+      == @traffic.cars.size + @backlogs[..done].sum(queue => queue.size)
+
+    spec earlier = counts.total.carried_over.cars
+    for index, waiting in backlog {
+      invariant counts.is_fresh() and counts.total.carried_over.cars == earlier + index
+
+      // They've stood since the second in which they came, and that one counts too.
+      counts.carry_over(waiting.driver, @now - waiting.since + 1)
+    }
+  }
+
+  counts
+}
+
 // Runs one second, and returns the cars that left in it.
 pub fn Junction.step(edit self, arriving: [Driver], edit counts: Tally) -> List<Car> {
   // No car vanishes, and none appears from nowhere.
@@ -111,6 +139,7 @@ pub fn Junction.step(edit self, arriving: [Driver], edit counts: Tally) -> List<
     row.arrivals == was.arrivals + group.count_in(arriving)
       and row.departures == was.departures + result.count(car => group.has(car.driver))
       and row.seconds_stopped == was.seconds_stopped + @standing(group)
+      and row.carried_over == was.carried_over
   }
 
   // The roads that are held are just those whose own light is red in this second.

@@ -6,7 +6,7 @@ import ./drivers { Driver, Nerve }
 import ./junction { Junction }
 import ./roads { Lane, Place, Road, Turn }
 import ./study { Change, Period, Study }
-import ./tally { Counts }
+import ./tally { Carried, Counts }
 
 // `place` is none while the car is beyond the map.
 type Record { driver: Driver, place: Place? = none, stood: Size = 0, laps: Size = 0 }
@@ -19,6 +19,7 @@ type Event = came | stood | lapped | left
 type Sheet {
   seconds: Size = 0,
   marks: [[[Size; 4]; 3]; 4] = [[[0; 4]; 3]; 4],
+  at_start: List<Record> = [],
   finished: List<Record> = [],
 }
 
@@ -32,7 +33,16 @@ fn Sheet.counts(self, from: [Road], nerves: [Nerve]) -> Counts {
   })
 
   [came, stood, lapped, left] = totals else panic("there are four events")
-  Counts { arrivals: came, departures: left, seconds_stopped: stood, extra_laps: lapped }
+  here =
+    @at_start.filter(record => from.has(record.driver.from) and nerves.has(record.driver.nerve))
+  carried_over = Carried { cars: here.size, delay: here.sum(record => record.delay()) }
+  Counts {
+    carried_over,
+    arrivals: came,
+    departures: left,
+    seconds_stopped: stood,
+    extra_laps: lapped,
+  }
 }
 
 fn Sheet.check(self, period: Period) {
@@ -67,7 +77,7 @@ fn Observer.watch_change(edit self, edit experiment: Study, change: Change) {
   }
 
   if @sheet.seconds >= 120 { @earlier_sheet = @sheet }
-  @sheet = Sheet {}
+  @sheet = Sheet { at_start: @present.values() }
 }
 
 fn Observer.watch_second(edit self, edit experiment: Study) {
@@ -195,11 +205,12 @@ fn Observer.check_tables(self, experiment: Study) {
   }
 }
 
-// A row shows a delay just when it has had drivers, and never more than one of them has lost.
+// A row shows a delay just when it has had drivers. It's their mean, and no more than the worst.
 fn check_delay(row: Counts, seen: [Record]) {
   expect (row.delay_per_car() is none) == seen.is_empty()
   shown = row.delay_per_car() else return
   expect seen.any(record => record.delay() >= shown)
+  expect 2 * (shown * seen.size - seen.sum(record => record.delay())).abs() <= seen.size
 }
 
 fn observe(seed: u8, changes: [Change], seconds_apart: Size = 20) {

@@ -71,7 +71,9 @@ pub fn Study.restart(edit self) {
 
 // The table starts afresh, and "was" is the latest period that lasted two minutes or more.
 spec fn Study.begins_period_after(self, earlier: Study) -> Bool {
-  @current == Period {}
+  @current.seconds == 0
+    and @current.tally.is_fresh()
+    and @unaccounted() == 0
     and if earlier.current.seconds >= 120 {
       @previous == earlier.current
     } else {
@@ -80,25 +82,25 @@ spec fn Study.begins_period_after(self, earlier: Study) -> Bool {
 }
 
 fn Study.begin_period(edit self) {
-  ended = replace(edit @current, Period {})
+  ended = replace(edit @current, Period { tally: @junction.start_tally() })
   if ended.seconds >= shortest_period { @previous = ended }
 }
 
-// The cars that must have been there when this period began, going by its table.
-spec fn Study.carried_over(self) -> Int {
+// How many more cars are here than the table says.
+spec fn Study.unaccounted(self) -> Int {
   total = @current.tally.total
-  @junction.population() + total.departures - total.arrivals
+  @junction.population() + total.departures - total.arrivals - total.carried_over.cars
 }
 
 pub fn Study.run(edit self, seconds: Size) {
   // The table accounts for every car that joins the junction or is gone from it.
-  claim @carried_over() == (old self).carried_over()
+  claim @unaccounted() == (old self).unaccounted()
 
   for _ in 0..seconds { @step() }
 }
 
 fn Study.step(edit self) {
-  claim @carried_over() == (old self).carried_over()
+  claim @unaccounted() == (old self).unaccounted()
 
   arriving = @arrivals.next_second(@demand)
   departed = @junction.step(arriving, edit @current.tally)

@@ -33,7 +33,8 @@ test "several quick changes are compared with the period before the first" {
   experiment.apply(:bypass(:east))
   experiment.run(119)
   experiment.apply(:signal(:south))
-  expect experiment.previous == first and experiment.current == Period {}
+  expect experiment.previous == first
+    and experiment.current == Period { tally: experiment.junction.start_tally() }
 }
 
 test "a restart keeps the markings, and brings the same drivers" {

@@ -4,7 +4,11 @@ import ./drivers { Driver, Group, Nerve }
 import ./roads { Road, ring_cells }
 import ./traffic { Outcome }
 
+// The cars that were already here when counting began, and the seconds that they'd lost by then.
+pub data Carried { cars: Size = 0, delay: Size = 0 }
+
 pub data Counts {
+  carried_over: Carried = Carried {},
   arrivals: Size = 0,
   departures: Size = 0,
   seconds_stopped: Size = 0,
@@ -13,23 +17,12 @@ pub data Counts {
 
 pub fn Counts.delay(self) -> Int { @seconds_stopped + @extra_laps * ring_cells }
 
-// Seconds lost for each car. While a queue grows, the loss is shared among those who came, and not
-// the few who got out. While it drains, it's shared among those who left.
+// The mean of what each driver has lost on their trip so far, whether or not they've left.
 pub fn Counts.delay_per_car(self) -> Int? {
-  spec lost = @seconds_stopped + 24 * @extra_laps
-  claim is_nearest_share(
-    result,
-    lost,
-    if @arrivals > @departures { @arrivals } else { @departures },
-  )
+  spec lost = @carried_over.delay + @seconds_stopped + 24 * @extra_laps
+  claim is_nearest_share(result, lost, @carried_over.cars + @arrivals)
 
-  // It's never overstated: neither those who came nor those who left are charged more than was
-  // lost, beyond rounding.
-  claim if result is some(seconds) {
-    (seconds - 1) * @arrivals <= lost and (seconds - 1) * @departures <= lost
-  }
-
-  share(@delay(), max(@arrivals, @departures))
+  share(@carried_over.delay + @delay(), @carried_over.cars + @arrivals)
 }
 
 pub fn Counts.laps_per_hundred(self) -> Int? {
@@ -69,6 +62,13 @@ pub fn Tally.of_group(self, group: Group) -> Counts {
   }
 }
 
+// Whether nothing has happened since counting began.
+pub spec fn Tally.is_fresh(self) -> Bool {
+  every group: Group {
+    @of_group(group) == Counts { carried_over: @of_group(group).carried_over }
+  }
+}
+
 pub fn Tally.record(edit self, arriving: [Driver], outcome: Outcome) {
   claim every group: Group {
     (was, now) = ((old self).of_group(group), @of_group(group))
@@ -76,6 +76,7 @@ pub fn Tally.record(edit self, arriving: [Driver], outcome: Outcome) {
       and now.departures == was.departures + outcome.departed.count(car => group.has(car.driver))
       and now.extra_laps == was.extra_laps + group.count_in(outcome.missed_exit)
       and now.seconds_stopped == was.seconds_stopped
+      and now.carried_over == was.carried_over
   }
 
   for driver in arriving { @add(driver.from, driver.nerve, Counts { arrivals: 1 }) }
@@ -98,6 +99,10 @@ pub fn Tally.record_stopped(edit self, from: Road, nerve: Nerve, cars: Size) {
   @add(from, nerve, Counts { seconds_stopped: cars })
 }
 
+pub fn Tally.carry_over(edit self, driver: Driver, delay: Size) {
+  @add(driver.from, driver.nerve, Counts { carried_over: Carried { cars: 1, delay } })
+}
+
 fn Tally.add(edit self, from: Road, nerve: Nerve, more: Counts) {
   @total.add(more)
   @by_road[Int(from)].add(more)
@@ -105,6 +110,8 @@ fn Tally.add(edit self, from: Road, nerve: Nerve, more: Counts) {
 }
 
 fn Counts.add(edit self, more: Counts) {
+  @carried_over.cars += more.carried_over.cars
+  @carried_over.delay += more.carried_over.delay
   @arrivals += more.arrivals
   @departures += more.departures
   @seconds_stopped += more.seconds_stopped
@@ -112,7 +119,7 @@ fn Counts.add(edit self, more: Counts) {
 }
 
 test "rates are rounded to the nearest, and there are none without cars" {
-  counts = Counts { departures: 3, seconds_stopped: 2, extra_laps: 2 }
+  counts = Counts { arrivals: 3, departures: 3, seconds_stopped: 2, extra_laps: 2 }
   expect counts.delay_per_car() == 17 and counts.laps_per_hundred() == 67
   expect Counts { seconds_stopped: 9 }.delay_per_car() is none
 }
@@ -121,7 +128,8 @@ test "a road that nobody gets out of still shows its delay" {
   expect Counts { arrivals: 10, seconds_stopped: 900 }.delay_per_car() == 90
 }
 
-test "delay is shared among those who came or those who left, whichever are more" {
-  (arrivals, departures) = each((10, 1), (1, 10), (10, 10))
-  expect Counts { arrivals, departures, seconds_stopped: 900 }.delay_per_car() == 90
+test "delay is shared among those who were here already and those who came, however many left" {
+  (carried_over, departures) = (Carried { cars: 6, delay: 100 }, each(0, 5, 10))
+  expect Counts { carried_over, arrivals: 4, departures, seconds_stopped: 800 }.delay_per_car()
+    == 90
 }

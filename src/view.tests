@@ -101,7 +101,9 @@ test "the table shows the counts, and a change moves its rates to the columns fo
   (delay, rate) = ("{counts.delay_per_car() else -1}", "{counts.laps_per_hundred() else -1}")
   expect figures(desk.press(""), "All")
     == ["{counts.departures}", delay, "-", "{counts.extra_laps}", rate, "-"]
-  expect figures(desk.press("b"), "All") == ["0", "-", delay, "0", "-", rate]
+
+  carried = "{desk.app.study.junction.start_tally().total.delay_per_car() else -1}"
+  expect figures(desk.press("b"), "All") == ["0", carried, delay, "0", "-", rate]
 }
 
 test "each row shows its own drivers' figures, beside what theirs were" {
