@@ -46,3 +46,12 @@ test "the trail has each cell that the car has left, however long it stood there
   expect car.trail[4..] == [:approach(:north, :outer, 4), :ring(:outer, 1)]
   expect car.delay() == 1 and not car.is_stopped
 }
+
+test "the trail of a car that keeps circling stops growing, and still leads out" {
+  var car = car_on_ring(:north, :left, :inner)
+  drive(edit car, 16 + 24 * 1000)
+  car.move_to(car.wanted_cell() else panic("it isn't at its exit"))
+  drive_to_end(edit car)
+  expect car.extra_laps == 1000 and car.trail.size < 100
+  expect car.trail.last_items(6)[..3] == [:ring(:inner, 17), :ring(:outer, 17), :exit(:east, 0)]
+}
