@@ -25,6 +25,8 @@ pub type Car {
       @ring_distance + distance(cell, @driver.to().exit_cell) == way_round(@driver, @extra_laps)
     :exit(_, _) => @ring_distance == way_round(@driver, @extra_laps)
   }
+  // However long a car circles, its trail is quick to copy and to draw.
+  claim @trail.size <= 3 * ring_cells
 
 // The road that a car in this place can no longer avoid leaving by.
 pub spec fn way_out(place: Place) -> Road? {
