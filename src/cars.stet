@@ -5,10 +5,13 @@ import ./roads { Place, RingCell, Road, bypass_cells, distance, ring_cells, road
 // A driver on the inner lane tries to move out once past the exit before their own.
 const weaving_cells = ring_cells / 4
 
+const longest_trail = 3 * ring_cells
+
 pub type Car {
   pub readonly driver: Driver,
   pub readonly place: Place,
-  // The cells that it has left, oldest first.
+  // The cells that it has left, oldest first. Extra laps after the first cover no new ground, so
+  // they're left out.
   pub readonly trail: List<Place> = [],
   pub readonly is_stopped: Bool = false,
   pub readonly seconds_stopped: Size,
@@ -26,7 +29,16 @@ pub type Car {
     :exit(_, _) => @ring_distance == way_round(@driver, @extra_laps)
   }
   // However long a car circles, its trail is quick to copy and to draw.
-  claim @trail.size <= 3 * ring_cells
+  claim @trail.size <= longest_trail
+  // That's because it always has room for the rest of the way out.
+  claim match @place {
+    :approach(_, _, cell) => @trail.size <= cell
+    :bypass(_, cell) => @trail.size <= cell
+    :ring(:inner, _) => @trail.size <= road_cells + min(@ring_distance, 2 * ring_cells)
+    :ring(:outer, cell) =>
+      @trail.size + distance(cell, @driver.to().exit_cell) + road_cells <= longest_trail
+    :exit(_, cell) => @trail.size + road_cells - 1 - cell <= longest_trail
+  }
 
 // The road that a car in this place can no longer avoid leaving by.
 pub spec fn way_out(place: Place) -> Road? {
@@ -129,12 +141,13 @@ pub fn Car.move_to(edit self, target: Place) {
     else => 0
   }
 
+  is_retracing = @extra_laps >= 2 and target is :ring(:inner, _)
   if @place is :ring(_, from) and target is :ring(_, to) and from != to {
     if @cells_to_exit(from) == 0 { @extra_laps += 1 }
     @ring_distance += 1
   }
 
-  @trail.push(@place)
+  if not is_retracing { @trail.push(@place) }
   @place = target
   @is_stopped = false
 }

@@ -53,5 +53,6 @@ test "the trail of a car that keeps circling stops growing, and still leads out"
   car.move_to(car.wanted_cell() else panic("it isn't at its exit"))
   drive_to_end(edit car)
   expect car.extra_laps == 1000 and car.trail.size < 100
+  expect car.trail[22..46] == List.filled_by(24, past => Place.ring(:inner, (18 + past) % 24))
   expect car.trail.last_items(6)[..3] == [:ring(:inner, 17), :ring(:outer, 17), :exit(:east, 0)]
 }
