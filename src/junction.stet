@@ -149,6 +149,9 @@ pub fn Junction.step(edit self, arriving: [Driver], edit counts: Tally) -> List<
     every road: Road { held.has(road) == (old self).is_red_at(road, old @now + 1) }
   }
 
+  // Nobody comes onto the map in a lane that isn't for their turn.
+  claim before Traffic.admit(_, driver, start, _) { (old self).obeys_markings(driver, start) }
+
   @now += 1
   outcome = @traffic.step(Road.all.filter(road => @is_red(road)))
   @join_backlogs(arriving)
@@ -241,11 +244,15 @@ fn Junction.admit_next(edit self, road: Road) {
   }
 }
 
+spec fn Junction.obeys_markings(self, driver: Driver, start: Place) -> Bool {
+  entrance = @entrances[Int(driver.from)]
+  (start is :bypass(_, _)) == (entrance.has_bypass and driver.turn is :right)
+    and if start is :approach(_, lane, _) { entrance.has_arrow(lane, driver.turn) }
+}
+
 fn Junction.start_for(self, driver: Driver) -> Place {
   claim is_start(driver, result)
-  claim (result is :bypass(_, _))
-    == (@entrances[Int(driver.from)].has_bypass and driver.turn is :right)
-  claim if result is :approach(from, chosen, _) { @entrance(from).has_arrow(chosen, driver.turn) }
+  claim @obeys_markings(driver, result)
 
   road = driver.from
   if @entrance(road).has_bypass and driver.turn is :right { return :bypass(road, 0) }

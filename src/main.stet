@@ -12,10 +12,13 @@ import ./junction { Junction }
 import ./traffic { Traffic }
 import ./view
 
-// The rules about gaps and red lights are proved along this chain, so no car may move outside it.
+// The rules about gaps, red lights and arrows are proved along these calls, so no car may move or
+// come onto the map in any other way.
 claim never uses Car.move_to except [Traffic.move]
 claim never uses Traffic.move except [Traffic.step]
 claim never uses Traffic.step except [Junction.step]
+claim never uses Traffic.admit except [Junction.step]
+claim never uses Car.new except [Traffic.admit]
 
 // Repaint the lanes of a busy roundabout while it runs.
 data Options {

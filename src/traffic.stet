@@ -53,7 +53,12 @@ pub fn Traffic.is_free(self, place: Place) -> Bool { @cars.all(car => car.place 
 // Puts a driver on the first cell of a lane. Returns false if there's a car there.
 pub fn Traffic.admit(edit self, driver: Driver, place: Place, seconds_stopped: Size) -> Bool {
   proved require is_start(driver, place)
+  claim result == every car in old @cars { car.place != place }
   claim @cars.size == old @cars.size + if result { 1 } else { 0 }
+  claim if result {
+    @cars.last() is some(car) and car.driver == driver and car.place == place
+  }
+
   claim every group: Group { laps_of(group, @cars) == laps_of(group, old @cars) }
 
   if not @is_free(place) { return false }
