@@ -18,6 +18,9 @@ pub type Car {
   pub readonly ring_distance: Size = 0,
   pub readonly extra_laps: Size = 0,
 }
+  // The rules about gaps and red lights are proved for calls of `move_to`, so nothing else moves
+  // it.
+  claim every method except [move_to] { @place == old @place }
   // A car is never on a lane that leads to the wrong road.
   claim if way_out(@place) is some(road) { road == @driver.to() }
   // The laps that are counted account for every cell that it drives beyond the shortest way.
