@@ -42,6 +42,16 @@ pub fn Study.apply(edit self, change: Change) {
       }
   }
 
+  // A flow is set as asked, and the others stay as they were.
+  claim every road: Road {
+    every turn: Turn {
+      @demand.flow(road, turn) == match change {
+        :flow(from, way, flow) if from == road and way == turn => flow
+        else => (old @demand).flow(road, turn)
+      }
+    }
+  }
+
   claim @begins_period_after(old self)
 
   match change {
