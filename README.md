@@ -41,17 +41,18 @@ These hold for any flows, and any changes made while the traffic runs.
 | A driver enters the ring or changes lanes only with their own gap clear in each lane that they join or cross, at the moment when they move. | Which gaps go with which nerve. |
 | A driver who looks for a gap and has one takes it, unless their light is red. On the inner lane, they want one just when their exit is next. | That each driver gets to look in every second, and in what order. |
 | A car moves only to an adjoining cell, and leaves only by its intended exit. That's the road to its left, ahead or to its right by the compass. | That the roads and arrows are drawn on the right sides. |
-| A car's extra laps account for all that it drives on the ring beyond the shortest way. | The laps that are drawn on the car and its trail. |
+| A car's extra laps account for all that it drives on the ring beyond the shortest way. Its trail never holds more than 72 cells. | The laps that are drawn on the car and its trail. |
 | Each second adds every new lap, arrival, departure and car that's standing still to its own road's row, its own nerve's row and the total, and to no other row. | That a car is marked as standing still just when it didn't move, and that a period keeps these counts from one second to the next. |
 | In each second, every driver who has come stays on the map or in the queue beyond it, unless they leave by their exit. No change to an arrow, a bypass, a signal or a flow moves a car or takes one away. No cell is a dead end. | That a queued car moves onto the map, that everyone gets out once no more cars come, and that `n` is the only key that empties the roads. |
 | Nobody enters on red. A road is held just for the first 5, 10, 15 or 20 seconds of every 30, as its own signal is set, and never without one. | That the lamp on the map agrees. |
-| A change alters the arrow, bypass or signal that it names, and no other. A rerun keeps them all, and the flows. | Which change each key makes, and that a flow is set as it's typed. |
-| The lane that a driver picks has the arrow for their turn. They pick the bypass just when it's open and they're turning right. | The choice between two lanes that both have the arrow. |
+| A change alters the arrow, bypass, signal or flow that it names, and no other. A rerun keeps them all. | Which change each key makes, how a typed flow is read, and that a rerun brings the same drivers. |
+| A car comes onto the map in a lane that has the arrow for its turn. Drivers take the bypass just when it's open and they're turning right. | The choice between two lanes that both have the arrow. |
 | Delay is shared among the cars that were here at the change and those that came since, and laps among those that left, to the nearest whole number. | That each car that was here goes in its own rows, with what it had lost. Which column each figure is printed in, and its color. |
-| Each row is given its own drivers' counts, for now and for "was". A change or a rerun starts the counts afresh, and the period that it ends becomes "was" if it lasted two minutes or more. | That all eight rows are drawn, under the right names. |
+| Each row is given its own drivers' counts, for now and for "was". A change or a rerun starts the counts afresh from the cars that are here, and the period that it ends becomes "was" if it lasted two minutes or more. | That all eight rows are drawn, under the right names. |
 | The driver who's worst off has the most extra laps, and of those the most delay. | That `w` picks from all the cars on the map, and that the trail keeps up. |
 
-The compiler also checks that no code moves a car except in the step that these proofs cover.
+A car has only one method that moves it, and the compiler checks that it's only called in the step
+that these proofs cover.
 
 The proofs say nothing of a run that crashes. Indexes, sums and the range of a typed flow are checked
 at run time.
@@ -60,5 +61,5 @@ at run time.
 An observer watches the cars while arrows, bypasses, signals and flows are changed at random. It
 checks that everyone gets out in the end and that the ring never stops. It keeps its own counts of
 each driver's delay, each queue, and each row's figures for now and for "was", and they have to
-agree. Example tests cover the rest of the right-hand column, and the rate of arrivals, the mix of
-nerves and the graphs.
+agree. Each row's delay has to be the mean of its drivers'. Other tests cover the rest of the
+right-hand column, and the rate of arrivals, the mix of nerves and the graphs.
