@@ -92,6 +92,8 @@ spec fn Study.begins_period_after(self, earlier: Study) -> Bool {
 }
 
 fn Study.begin_period(edit self) {
+  claim @begins_period_after(old self)
+
   ended = replace(edit @current, Period { tally: @junction.start_tally() })
   if ended.seconds >= shortest_period { @previous = ended }
 }
