@@ -1,23 +1,7 @@
 # Notes
 
 ## Open questions about the spec
-- Which side of the road? The program drives on the right, so the ring turns anticlockwise.
-- How large is the junction? It has four roads and a ring of two lanes. A "pair of roads" is taken to
-  be two different roads, so there are no U-turns.
-- Does "a signal on one entrance" forbid a second one? The program lets each entrance have its own.
-- Does a green light give priority? Here it doesn't, since the spec says that a driver enters only
-  with a gap. A signal only holds its own entrance back, which leaves gaps for the others. So a
-  signal on a starved entrance makes it worse. The alternative is to stop the ring on green.
-- Must a driver's gap stay clear for the rest of that second? Here it's judged as they move, so about
-  7% of lane changes end their second with a later mover inside the gap. The alternative is for later
-  movers to hold back, which would add delay and laps.
-- May a driver circle or wait for ever? Here they do for as long as a stream leaves them no gap. The
-  alternative is for others to let them in.
-- Does "every extra lap counted" call for a total since the start? The table restarts at each change,
-  and "was" keeps only the rate. That rate is per car that got out, so it's very high or missing for
-  a road whose cars are nearly all still circling.
-- Should delay per car include what a driver lost before the change? Here it does. Without that,
-  every change would look like a gain at first. A rerun carries nothing over.
+None.
 
 ## Rules that must always hold
 1. Two cars never share a cell.
@@ -27,8 +11,22 @@
 5. No car vanishes, whatever is changed while it's on the map or queuing beyond it, and all get out
    once no more come.
 6. Nobody enters on a red light.
+7. Each compared hour has exactly the figures that come of watching that layout, with those flows and
+   that seed, for an hour after `n`.
+8. Keeping, comparing and forgetting never alter the live run: its cars, clock, table, graphs, trail,
+   or the drivers still to come.
+9. The comparison never shows a total from fewer than ten hours, from earlier flows or from a
+   forgotten layout.
 
 ## Other rules
+- Traffic drives on the right, so the ring turns anticlockwise.
+- The junction has four roads and a ring of two lanes. There are no U-turns.
+- Each entrance may have its own signal.
+- Green gives no priority. A signal only holds its own entrance back, which helps the other roads.
+- A gap is judged as the driver moves. It needn't stay clear for the rest of that second.
+- A driver circles or waits for as long as a stream leaves them no gap. Nobody lets them in.
+- Lap counts restart at each change, and "was" keeps only the rate. That rate is per car that got
+  out, so it's very high or missing for a road whose cars are nearly all still circling.
 - A car covers one cell in a second, and the ring has 24 cells in each lane. The ring never stops.
 - A quarter of drivers are bold and need 1 clear cell behind, half are steady and need 2 or 3, and a
   quarter are timid and need 4 or 5. All need one clear cell in front. Nobody gets bolder by waiting.
@@ -49,11 +47,28 @@
   on that pair's flow at the time. A rerun has the present flows from its start.
 - Delay is the time spent standing still, plus 24 seconds for each extra lap. The table counts both
   as they happen, for cars that haven't left too. Delay per car is the mean for every driver who
-  has been here since the last change, and includes what they had lost before it.
+  has been here since the last change, and includes what they had lost before it. A rerun carries
+  nothing over.
 - Typing the flow that's already set isn't a change, so the table keeps counting.
 - A period of under two simulated minutes doesn't replace the "was" figures.
 - A figure turns green or red when it differs from "was" by more than a fifth, and by more than 2.
 - A column of a graph is the longest queue in 15 seconds.
 - The driver who's worst off has the most extra laps, and then the most delay, of those on the map.
 - On a terminal that's too small, the traffic and the keys carry on unseen.
-- The traffic waits while the help is open. Nothing is saved on quitting.
+- The traffic waits while the help or the comparison is open. Nothing is saved on quitting.
+- A layout is the arrows, bypasses and signals of all four entrances, without the flows. It's kept
+  under the first free letter, A to D. One that's already kept is only named, and a fifth is refused.
+- What `k` says stays in the footer until the next key. It covers a line of keys, and never the trail.
+- A layout that's kept when there are no others is the baseline. If the baseline is forgotten, the
+  earliest remaining letter takes over.
+- The ten hours use the program's seed and the next nine, and the least seed follows the greatest.
+  They're worked out afresh whenever the page opens, and no figure shows until all are ready.
+- A compared delay or lap figure comes from the ten hours' counts added together. A longest queue is
+  the longest in any second of them.
+- A figure is better if it's lower than the baseline's, both overall and in at least nine hours, seed
+  by seed. Worse is the same, for higher. The rounded whole numbers are compared, even where they're
+  printed as "12k". A tie, or an hour where either figure is missing, counts for neither.
+- The page opens with the baseline and the All row picked. Picking stops at the ends, and forgetting
+  picks the baseline. Its keys work while the figures are being worked out, too.
+- Putting a layout on the junction is one change, however much differs, and none if it's already there.
+- With nothing kept, only Esc, `c`, `?` and `q` do anything on the page.
