@@ -9,7 +9,8 @@ const page = """
   ←↑↓→    pick the west, north, south or east entrance
   l a r   move its left, ahead or right arrow: inner lane, both, outer
   b       add or remove its bypass, for cars turning right
-  s       add a signal, lengthen its red (seconds in 30), or remove it
+  s       add a signal, lengthen its red (seconds in 30), or remove it;
+          green gives no priority, so a signal helps the other roads
   t w     trail a driver from it, or the one worst off; esc stops
   d       enter the cars an hour between each pair of roads
   space   pause      .  run one second      + -  faster, slower

@@ -281,6 +281,7 @@ test "the help fits the smallest screen, and the traffic waits for it" {
   _ = desk.press("?")
   screen = desk.wait(1s)
   expect screen.contains("from before the change.") and not screen.contains("…")
+  expect screen.contains("green gives no priority, so a signal helps the other roads")
   expect not desk.press(each("?", "\x1b")).contains("Help") and desk.app.study.junction.now == 0
 }
 
