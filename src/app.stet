@@ -1,5 +1,6 @@
 // The state of the interface.
 import ./flow_form { Form }
+import ./layouts { Keeping, Shelf }
 import ./roads { Road }
 import ./study { Study }
 
@@ -23,12 +24,21 @@ pub type App {
   // The entrance that the keys change.
   pub selected: Road = :south,
   pub form: Form? = none,
+  pub shelf: Shelf = Shelf(),
+  // What came of `k`, if that was the last key.
+  pub keeping: Keeping? = none,
   pub shows_help: Bool = false,
   pub is_paused: Bool = false,
   speed_index: Size = 2,
 }
 
 pub fn App.new(seed: Int) -> App { App { study: Study(seed) } }
+
+pub fn App.keep_layout(edit self) {
+  claim identical(@study, old @study)
+
+  @keeping = @shelf.keep(@study.junction.entrances)
+}
 
 pub fn App.speed(self) -> Speed { speeds[@speed_index] }
 

@@ -18,6 +18,9 @@ pub type Entrance {
 }
   claim @red_seconds is 0 | 5 | 10 | 15 | 20
 
+// The arrows, bypasses and signals of all four entrances, in the order of `Road.all`.
+pub type Layout = [Entrance; 4]
+
 pub fn Entrance.new() -> Entrance { Entrance {} }
 
 pub fn Entrance.marking(self, turn: Turn) -> Marking { @markings[Int(turn)] }

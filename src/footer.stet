@@ -3,6 +3,7 @@ import extra/term_ui as ui
 import extra/tui { Run, Style }
 import ./app { App }
 import ./entrances { Entrance, signal_cycle }
+import ./layouts { Keeping }
 import ./palette
 import ./roads { Road, Turn }
 
@@ -14,6 +15,7 @@ const main_keys: Keys = [
   ("space", "pause"),
   ("+-", "speed"),
   ("n", "rerun"),
+  ("k", "keep"),
   ("?", "help"),
   ("q", "quit"),
 ]
@@ -34,13 +36,26 @@ const trail_keys: Keys = [
 pub fn show(app: App) {
   match app.study.followed {
     some(followed) => ui.label(followed.describe(app.study.junction), Style { color: :yellow })
-    none => key_line("", if app.form is none { trail_keys } else { [] })
+    none => message_or_keys(app.keeping, if app.form is none { trail_keys } else { [] })
   }
 
   if app.form is not none { return key_line("Flows", form_keys) }
 
   entrance_line(app.selected, app.study.junction.entrance(app.selected))
-  key_line("", main_keys)
+
+  // A message moves down here when a trail needs the first line.
+  message_or_keys(if app.study.followed is none { none } else { app.keeping }, main_keys)
+}
+
+fn message_or_keys(keeping: Keeping?, keys: Keys) {
+  outcome = keeping else return key_line("", keys)
+  message = match outcome {
+    :kept(letter) => "Kept as layout {letter.title}."
+    :already_kept(letter) => "Already kept as layout {letter.title}."
+    :full => "Not kept: there are four layouts already."
+  }
+
+  ui.label(message, Style { color: if outcome is :full { :red } else { :usual }, bold: true })
 }
 
 fn entrance_line(road: Road, entrance: Entrance) {

@@ -1,7 +1,7 @@
 // The whole junction: its entrances, the traffic on the map, and the queues that reach beyond it.
 import ./cars { Car, is_start, way_out }
 import ./drivers { Driver, Group, Nerve }
-import ./entrances { Entrance }
+import ./entrances { Entrance, Layout }
 import ./roads { Lane, Place, Road }
 import ./tally { Tally }
 import ./traffic { Traffic, cars_of, laps_of }
@@ -12,7 +12,7 @@ pub type Junction {
   // Seconds since the start.
   pub readonly now: Size = 0,
   pub readonly traffic: Traffic = Traffic(),
-  pub entrances: [Entrance; 4] = [Entrance(); 4],
+  pub entrances: Layout = [Entrance(); 4],
   // Beyond the map, each road has a single lane, whose queue can be of any length.
   backlogs: [Deque<Waiting>; 4] = [Deque(), Deque(), Deque(), Deque()],
   // How many of each nerve are in each backlog, so that a long one takes no longer to count.

@@ -32,12 +32,18 @@ pub fn show(edit app: App) {
     }
   })
 
+  ui.intercept_keys(_ => {
+    app.keeping = none
+    false
+  })
+
   if edit app.form is some(form) {
     if not form.handle_keys(edit app.study) { app.form = none }
   } else {
     change_entrances(edit app)
     choose_trail(edit app)
     if ui.is_pressed(:char('d')) { app.form = Form(app.selected) }
+    if ui.is_pressed(:char('k')) { app.keep_layout() }
   }
 
   run_clock(edit app)

@@ -307,3 +307,32 @@ test "nothing is cut off after ten hours of the greatest flows" {
   desk.app.study.run(36_000)
   for _ in 0..12 { expect not desk.press("t").contains("…") }
 }
+
+// The opening layout, a signal on the south, a bypass on the east, and a second left arrow there.
+const keep_the_four = "k{down}ssksss{right}bkblk"
+
+test "k keeps each new layout under the next letter, and says so until the next key" {
+  var desk = Desk()
+  for letter in ["A", "B", "C", "D"] {
+    expect desk.press("k").contains("Kept as layout {letter}.")
+    expect desk.wait(1s).contains("Kept as layout {letter}.")
+    expect not desk.press("s").contains("Kept")
+  }
+}
+
+test "k only names a layout that's already kept, whatever the flows, and refuses a fifth" {
+  var desk = Desk()
+  _ = desk.press(keep_the_four)
+  four = desk.app.shelf
+  expect desk.press("k").contains("Already kept as layout D.")
+  expect desk.press("d7dllk").contains("Already kept as layout A.")
+  expect desk.press("{up}bk").contains("Not kept") and desk.app.shelf == four
+}
+
+test "what k says doesn't hide the driver who's being trailed" {
+  var desk = Desk()
+  desk.app.study.run(100)
+  before = desk.press("w").lines()
+  after = desk.press("k").lines()
+  expect after[..23] == before[..23] and after[23].contains("Kept as layout A.")
+}
