@@ -33,6 +33,8 @@ pub type Junction {
 
 pub fn Junction.new() -> Junction { Junction {} }
 
+pub fn Junction.of(layout: Layout) -> Junction { Junction { entrances: layout } }
+
 pub fn Junction.entrance(self, road: Road) -> edit Entrance { @entrances[Int(road)] }
 
 // A road's own signal is red for the first part of every 30 seconds.
@@ -88,22 +90,26 @@ pub spec fn Junction.is_same_but_for_entrances(self, other: Junction) -> Bool {
 // A tally that starts now, with the drivers who are here.
 pub fn Junction.start_tally(self) -> Tally {
   claim result.is_fresh() and result.total.carried_over.cars == @population()
+  claim if @population() == 0 { result == Tally() }
 
   var counts = Tally()
   for index, car in @traffic.cars {
     invariant counts.is_fresh() and counts.total.carried_over.cars == index
+    invariant if @population() == 0 { counts == Tally() }
 
     counts.carry_over(car.driver, car.delay())
   }
 
   for done, backlog in @backlogs {
     invariant counts.is_fresh()
+    invariant if @population() == 0 { counts == Tally() }
     invariant counts.total.carried_over.cars
       == @traffic.cars.size + @backlogs[..done].sum(queue => queue.size)
 
     spec earlier = counts.total.carried_over.cars
     for index, waiting in backlog {
       invariant counts.is_fresh() and counts.total.carried_over.cars == earlier + index
+      invariant if @population() == 0 { counts == Tally() }
 
       // They've stood since the second in which they came, and that one counts too.
       counts.carry_over(waiting.driver, @now - waiting.since + 1)

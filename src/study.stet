@@ -1,5 +1,6 @@
 // The student's experiment: a junction, the flows that feed it, and what has been measured.
 import ./demand { Arrivals, Demand, Flow }
+import ./entrances { Layout }
 import ./history { History }
 import ./junction { Junction }
 import ./roads { Road, Turn }
@@ -27,6 +28,18 @@ pub type Study {
 }
 
 pub fn Study.new(seed: Int) -> Study { Study { seed, arrivals: Arrivals(seed) } }
+
+pub fn Study.of(seed: Int, layout: Layout, flows: Demand) -> Study {
+  claim result.is_at_start(seed, layout, flows)
+
+  Study { ..Study(seed), junction: Junction.of(layout), demand: flows }
+}
+
+// A rerun and a compared hour both start like this. It settles everything but the "was" figures.
+spec fn Study.is_at_start(self, seed: Int, layout: Layout, flows: Demand) -> Bool {
+  (junction, arrivals) = (Junction.of(layout), Arrivals(seed))
+  identical(self, Study { junction, demand: flows, seed, arrivals, previous: @previous })
+}
 
 pub fn Study.apply(edit self, change: Change) {
   // No change moves a car or takes one away, on the map or beyond it.
@@ -69,10 +82,9 @@ pub fn Study.apply(edit self, change: Change) {
 pub fn Study.restart(edit self) {
   claim @junction.entrances == old @junction.entrances and @demand == old @demand
   claim @begins_period_after(old self)
+  claim @is_at_start(old @seed, old @junction.entrances, old @demand)
 
-  entrances = @junction.entrances
-  @junction = Junction()
-  @junction.entrances = entrances
+  @junction = Junction.of(@junction.entrances)
   @history = History()
   @followed = none
   @arrivals = Arrivals(@seed)
