@@ -109,7 +109,7 @@ fn Tally.add(edit self, from: Road, nerve: Nerve, more: Counts) {
   @by_nerve[Int(nerve)].add(more)
 }
 
-fn Counts.add(edit self, more: Counts) {
+pub fn Counts.add(edit self, more: Counts) {
   @carried_over.cars += more.carried_over.cars
   @carried_over.delay += more.carried_over.delay
   @arrivals += more.arrivals
