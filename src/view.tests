@@ -1,40 +1,8 @@
-// A Session runs the view with no terminal.
 import extra/tui
 import ./cars { Car }
+import ./desks { Desk, down, figures, keep_the_four, left, right, up }
 import ./drivers { Nerve }
 import ./roads { Road, Turn }
-
-const up = "\x1b[A"
-const down = "\x1b[B"
-const right = "\x1b[C"
-const left = "\x1b[D"
-
-type Desk { app: App, session: ui.Session }
-
-fn Desk.new(columns: Int = 80, rows: Int = 24) -> Desk {
-  var desk = Desk { app: App(1), session: ui.Session.new((columns, rows)) }
-  _ = desk.press("")
-  desk
-}
-
-// Returns the text on the screen after these keys are typed.
-fn Desk.press(edit self, keys: Str) -> Text {
-  @session.send_keys(keys)
-  @frame().text()
-}
-
-fn Desk.frame(edit self) -> tui.Frame {
-  @session.render((edit provider) => with ui.View = edit provider { show(edit @app) })
-}
-
-fn Desk.wait(edit self, time: Duration) -> Text {
-  for _ in 0..time.ms() / 50 {
-    @session.advance(50ms)
-    _ = @press("")
-  }
-
-  @press("")
-}
 
 test "the traffic runs at the speed that's shown" {
   (keys, shown) = each(("", "5×  0:00:05"), ("---", "1×  0:00:01"), ("++=++", "300×  0:05:00"))
@@ -85,13 +53,6 @@ test "the map shows new arrows, and the signal's color" {
   expect desk.press("").lines()[19].contains("← ↑")
   expect desk.press("ll").lines()[19].contains("↑ ←")
   expect desk.press("s").contains("●") and desk.press(".....").contains("○")
-}
-
-// The numbers in one of the table's rows.
-fn figures(screen: Str, title: Str) -> List<Text> {
-  (_, some(rows)) = screen.cut_text("cars /car") else panic("there's no table")
-  (_, some(rest)) = rows.cut_text(" {title} ") else panic("there's no row for {title}")
-  rest.lines()[0].words().map(word => Text(word))
 }
 
 test "the table shows the counts, and a change moves its rates to the columns for what was" {
@@ -307,9 +268,6 @@ test "nothing is cut off after ten hours of the greatest flows" {
   desk.app.study.run(36_000)
   for _ in 0..12 { expect not desk.press("t").contains("…") }
 }
-
-// The opening layout, a signal on the south, a bypass on the east, and a second left arrow there.
-const keep_the_four = "k{down}ssksss{right}bkblk"
 
 test "k keeps each new layout under the next letter, and says so until the next key" {
   var desk = Desk()
