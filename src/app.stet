@@ -1,4 +1,5 @@
 // The state of the interface.
+import ./comparison { Comparison }
 import ./flow_form { Form }
 import ./layouts { Keeping, Shelf }
 import ./roads { Road }
@@ -24,6 +25,7 @@ pub type App {
   // The entrance that the keys change.
   pub selected: Road = :south,
   pub form: Form? = none,
+  pub comparison: Comparison? = none,
   pub shelf: Shelf = Shelf(),
   // What came of `k`, if that was the last key.
   pub keeping: Keeping? = none,

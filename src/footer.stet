@@ -7,7 +7,7 @@ import ./layouts { Keeping }
 import ./palette
 import ./roads { Road, Turn }
 
-type Keys = List<(Text, Text)>
+pub type Keys = List<(Text, Text)>
 
 const main_keys: Keys = [
   ("←↑↓→", "road"),
@@ -16,6 +16,7 @@ const main_keys: Keys = [
   ("+-", "speed"),
   ("n", "rerun"),
   ("k", "keep"),
+  ("c", "compare"),
   ("?", "help"),
   ("q", "quit"),
 ]
@@ -70,16 +71,23 @@ fn entrance_line(road: Road, entrance: Entrance) {
   key_line(road.title, keys)
 }
 
-fn key_line(title: Str, keys: Keys) {
+pub fn key_line(title: Str, keys: Keys) {
+  ui.with_size(height: :fixed(1), children: (columns, _) => {
+    roomy = key_runs(title, keys, "  ")
+    fits = roomy.sum(run => run.text.char_count()) <= columns
+    ui.styled_text(if fits { roomy } else { key_runs(title, keys, " ") }, wraps: false)
+  })
+}
+
+fn key_runs(title: Str, keys: Keys, gap: Str) -> List<Run> {
   var runs = List<Run>()
-  if not title.is_empty() {
-    runs = [Run { text: title, style: Style { bold: true, reverse: true } }, Run { text: "  " }]
-  }
+  if not title.is_empty() { runs = [Run { text: title, style: palette.picked }] }
 
   for (key, meaning) in keys {
+    if not runs.is_empty() { runs.push(Run { text: gap }) }
     runs.push(Run { text: key, style: palette.key })
-    runs.push(Run { text: " {meaning}  " })
+    runs.push(Run { text: " {meaning}" })
   }
 
-  ui.styled_text(runs, wraps: false)
+  runs
 }

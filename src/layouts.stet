@@ -27,6 +27,12 @@ pub fn Shelf.new() -> Shelf { Shelf {} }
 
 pub fn Shelf.layout(self, letter: Letter) -> Layout? { @slots[Int(letter)] }
 
+pub fn Shelf.letters(self) -> List<Letter> {
+  Letter.all.filter(letter => @layout(letter) is not none)
+}
+
+pub fn Shelf.layouts(self) -> List<Layout> { Letter.all.filter_map(letter => @layout(letter)) }
+
 pub fn Shelf.keep(edit self, layout: Layout) -> Keeping {
   spec was = old self
   claim match result {

@@ -14,6 +14,7 @@ pub const alarm = Color.numbered(160)
 
 pub const heading = Style { bold: true }
 pub const key = Style { color: :cyan, bold: true }
+pub const picked = Style { bold: true, reverse: true }
 pub const muted = Style { dim: true }
 
 pub table of_nerve(nerve: Nerve) -> Color {

@@ -8,10 +8,10 @@ import ./study { Study }
 import ./tally { Counts, Tally }
 import ./wording
 
-const name_width = 7
-const number_width = 5
+pub const name_width = 7
+pub const number_width = 5
 
-const groups: List<Group> =
+pub const groups: List<Group> =
   Road.all.map(road => Group.from(road)) + Nerve.all.map(nerve => Group.nerve(nerve)) + [:everyone]
 
 pub fn show(experiment: Study) {
@@ -36,14 +36,18 @@ pub fn show(experiment: Study) {
   }
 }
 
-fn row(group: Group, now: Counts, before: Counts) {
+pub fn row_name(group: Group) -> Run {
   (name, style) = match group {
     :from(road) => (road.title, Style {})
     :nerve(nerve) => (nerve.title, Style { color: palette.of_nerve(nerve) })
     :everyone => ("All", palette.heading)
   }
 
-  start: List<Run> = [Run { text: name.pad_end(name_width), style }, number(now.departures)]
+  Run { text: name.pad_end(name_width), style }
+}
+
+fn row(group: Group, now: Counts, before: Counts) {
+  start: List<Run> = [row_name(group), number(now.departures)]
   delay = compared(now.delay_per_car(), before.delay_per_car())
   lap_rate = compared(now.laps_per_hundred(), before.laps_per_hundred())
   ui.styled_text(start + delay + [number(now.extra_laps)] + lap_rate, wraps: false)
@@ -60,7 +64,7 @@ fn verdict(now: Int?, before: Int?) -> tui.Color {
   if value < earlier { :green } else { :red }
 }
 
-fn number(value: Int?, style: Style = Style {}) -> Run {
+pub fn number(value: Int?, style: Style = Style {}) -> Run {
   text = value.map(wording.compact) else "-"
   Run { text: text.pad_start(number_width), style }
 }

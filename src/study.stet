@@ -19,7 +19,7 @@ pub data Period { seconds: Size = 0, tally: Tally = Tally() }
 pub type Study {
   pub readonly junction: Junction = Junction(),
   pub readonly demand: Demand = Demand.rush_hour(),
-  seed: Int,
+  pub readonly seed: Int,
   arrivals: Arrivals,
   pub readonly current: Period = Period {},
   pub readonly previous: Period? = none,

@@ -40,6 +40,10 @@ pub fn Trials.new(first_seed: Int, flows: Demand) -> Trials { Trials { first_see
 
 pub fn Trials.hours_done(self, layout: Layout) -> Size { @hours.get(layout)?.size else 0 }
 
+pub fn Trials.are_done(self, layouts: [Layout]) -> Bool {
+  layouts.all(layout => @hours_done(layout) == hours_compared)
+}
+
 // Runs just one hour, for the first layout that lacks any, so that keys can be read in between.
 pub fn Trials.run_next(edit self, layouts: [Layout]) {
   layout = layouts.first_where(layout => @hours_done(layout) < hours_compared) else return

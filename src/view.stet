@@ -1,6 +1,8 @@
 // How the screen is laid out, and what each key does.
 import extra/term_ui as ui
 import ./app { App }
+import ./comparison { Comparison }
+import ./comparison_page
 import ./flow_form { Form }
 import ./footer
 import ./graphs
@@ -27,6 +29,8 @@ pub fn show(edit app: App) {
   ui.with_size((columns, rows) => {
     if columns < least_columns or rows < least_rows {
       ui.text("Enlarge the terminal to {least_columns}×{least_rows}, or press q to quit.")
+    } else if app.comparison is some(page) {
+      comparison_page.show(page, app.shelf, app.study.junction.entrances)
     } else {
       screen(app, columns, rows)
     }
@@ -37,16 +41,7 @@ pub fn show(edit app: App) {
     false
   })
 
-  if edit app.form is some(form) {
-    if not form.handle_keys(edit app.study) { app.form = none }
-  } else {
-    change_entrances(edit app)
-    choose_trail(edit app)
-    if ui.is_pressed(:char('d')) { app.form = Form(app.selected) }
-    if ui.is_pressed(:char('k')) { app.keep_layout() }
-  }
-
-  run_clock(edit app)
+  if app.comparison is none { work_junction(edit app) } else { work_comparison(edit app) }
   if ui.is_pressed(:char('q')) { ui.quit() }
   if ui.is_pressed(:char('?')) { app.shows_help = true }
   if app.shows_help { app.shows_help = help.show() }
@@ -76,6 +71,28 @@ fn side_panel(app: App) {
   ui.column(height: :fixed(table_rows), () => {
     if app.form is some(form) { form.show(app.study.demand) } else { results.show(app.study) }
   })
+}
+
+fn work_junction(edit app: App) {
+  if edit app.form is some(form) {
+    if not form.handle_keys(edit app.study) { app.form = none }
+  } else {
+    change_entrances(edit app)
+    choose_trail(edit app)
+    if ui.is_pressed(:char('d')) { app.form = Form(app.selected) }
+    if ui.is_pressed(:char('k')) { app.keep_layout() }
+    if ui.is_pressed(:char('c')) { app.comparison = Comparison(app.study) }
+  }
+
+  run_clock(edit app)
+}
+
+fn work_comparison(edit app: App) {
+  claim identical(app.study, old app.study)
+
+  edit page = app.comparison else return
+  page.work(app.shelf)
+  if comparison.handle_keys() is :close { app.comparison = none }
 }
 
 fn change_entrances(edit app: App) {

@@ -1,0 +1,134 @@
+// These drive the whole interface. The cases are those of the ticket that asked for this page.
+import extra/tui
+import ./desks { Desk, down, figures, keep_the_four, up }
+
+// It's paused at 0:00:00.
+fn desk_after(keys: Str, seed: Int = 1) -> Desk {
+  var desk = Desk(seed: seed)
+  _ = desk.press(" n{keys}")
+  desk
+}
+
+// Returns the screen once any figures that these keys call for have been worked out.
+fn settle(edit desk: Desk, keys: Str) -> Text {
+  var screen = desk.press(keys)
+  while screen.contains("Working out") { screen = desk.wait(50ms) }
+  screen
+}
+
+// The lines that have columns, without their padding.
+fn columns(screen: Str) -> List<Text> {
+  screen.lines().filter(line => line.contains("│")).map(line => {
+    line.split_text("│").map(cell => cell.words().list().join(" ")).join(" | ").trim()
+  })
+}
+
+fn roles(screen: Str) -> List<Text> { columns(screen)[..2] }
+
+fn rows(screen: Str) -> List<Text> { columns(screen)[3..] }
+
+const the_four: List<Text> = [
+  "North | 35 5 34 | 23 6 23 | 17✓ 5 17 | 123✗ 6 89",
+  "East | 65 7 72 | 16✓ 8 27 | 37✓ 6 62 | 15✓ 9✗ 24",
+  "South | 16 17 34 | 67✗ 17 70 | 13 18 20 | 30✗ 36✗ 48",
+  "West | 14 23 12 | 11✓ 17✓ 12 | 15 21 12 | 19 19 19",
+  "Bold | 31 7 | 31 7 | 19✓ 8 | 27 10✗",
+  "Steady | 35 12 | 35 12 | 22✓ 12 | 32 21✗",
+  "Timid | 44 19 | 41 18 | 29✓ 19 | 41 28✗",
+  "All | 36 13 | 35 12 | 23✓ 13 | 33 20✗",
+]
+
+fn every_flow(flow: Int) -> Text { "d" + "{flow}\r".repeat(12) + "d" }
+
+test "the four stand side by side, with their marks" {
+  var desk = desk_after(keep_the_four)
+  screen = settle(edit desk, "c")
+  expect rows(screen) == the_four and not screen.contains("…")
+  expect roles(screen) == ["| A baseline | B | C | D", "|  |  |  | on the junction"]
+}
+
+test "better is green and worse is red, and so is the figure that's marked" {
+  var desk = desk_after(keep_the_four)
+  expect settle(edit desk, "c").contains("✓ better, ✗ worse")
+  colored = desk.frame().runs()[4].filter(run => run.style.color is not :usual)
+  expect colored.map(run => (run.text.trim(), run.style.color))
+    == [("17✓", tui.Color.green), ("123✗", tui.Color.red)]
+}
+
+test "a layout that was refused isn't compared, and none of the four is on the junction" {
+  var desk = desk_after("{keep_the_four}k{up}bk")
+  screen = settle(edit desk, "c")
+  expect rows(screen) == the_four and not screen.contains("on the junction")
+}
+
+test "no figure shows until all forty hours have been run with the present flows" {
+  var desk = desk_after(keep_the_four)
+  _ = desk.press("c")
+  _ = desk.wait(each(500ms, 5s))
+  var screen = desk.press("c{down}d200dc")
+  for done in 0..40 {
+    expect screen.contains("Working out the figures: {done} of 40 hours")
+    expect not screen.lines()[1..12].join("").bytes.any(byte => byte.is_digit())
+    screen = desk.wait(50ms)
+  }
+
+  delays = rows(screen).map(row => row.split('|').map(cell => cell.trim().cut(' ').0))
+  expect delays[1][..3] == ["East", "16", "10✓"] and delays[2][..3] == ["South", "7", "13✗"]
+  expect desk.session.next_timeout() is none
+}
+
+test "with no cars there are no figures, queues or marks" {
+  var desk = desk_after(keep_the_four + every_flow(0))
+  all = rows(settle(edit desk, "c")).map(row => row.cut(' ').1 else "")
+  expect all[..4] == ["| - - 0 | - - 0 | - - 0 | - - 0"; 4]
+  expect all[4..] == ["| - - | - - | - - | - -"; 4]
+}
+
+test "the greatest flows fit" {
+  var desk = desk_after(keep_the_four + every_flow(3600))
+  screen = settle(edit desk, "c")
+  expect rows(screen)[7].starts_with("All | 1686 13 |") and not screen.contains("…")
+  for row in rows(screen)[..4] { expect row.split('|').list()[1].ends_with(" 10k ") }
+}
+
+test "with nothing kept, the page says to press k" {
+  var desk = desk_after("")
+  expect desk.press("c").contains("press k")
+  expect desk.press(each("c", "\x1b")).contains("Once More Around")
+}
+
+test "the help and q answer on the page, even before the figures" {
+  var desk = desk_after(each("c", "kc"))
+  page = desk.wait(each(0s, 1s))
+  expect desk.press("?").contains("Help") and desk.press(each("?", "\x1b")) == page
+  _ = desk.press("q")
+  expect desk.session.has_quit()
+}
+
+test "the traffic waits while the page is open, and then carries on" {
+  var desk = Desk()
+  _ = desk.press(each("c", "kc"))
+  _ = desk.wait(2s)
+  expect desk.press("c").contains("5×  0:00:00") and desk.wait(1s).contains("5×  0:00:05")
+}
+
+fn expect_same_run(one: Study, other: Study) {
+  expect one.junction == other.junction and one.demand == other.demand
+  expect one.current == other.current and one.previous == other.previous
+  expect one.history == other.history and one.followed == other.followed
+}
+
+test "keeping and comparing leave the live run as it would have been" {
+  var desk = desk_after("")
+  _ = desk.press(".".repeat(600) + "w")
+  var undisturbed = copy desk.app.study
+  _ = desk.press("kc")
+  _ = desk.wait(each(0s, 200ms, 1s))
+  _ = desk.press(each("\x1b", "n\x1b"))
+
+  screen = desk.press(".".repeat(600))
+  undisturbed.run(600)
+  expect_same_run(desk.app.study, undisturbed)
+  expect screen.contains("paused  0:20:00")
+  expect figures(screen, "All") == ["631", "27", "-", "64", "10", "-"]
+}
