@@ -1,18 +1,25 @@
 // The state of the page that compares layouts, and its keys. It lasts only while the page is open,
 // and the flows can't be changed in that time, so its figures are never out of date.
 import extra/term_ui as ui
-import ./layouts { Shelf }
+import ./drivers { Group }
+import ./layouts { Letter, Shelf }
+import ./results
 import ./study { Study }
 import ./trials { Trials }
 
-pub type Comparison { pub readonly trials: Trials }
+pub type Comparison {
+  pub readonly trials: Trials,
+  // It's none if nothing is kept.
+  pub readonly picked: Letter?,
+  pub readonly row: Group = :everyone,
+}
 
 pub type Request = stay | close
 
-pub fn Comparison.new(experiment: Study) -> Comparison {
+pub fn Comparison.new(experiment: Study, shelf: Shelf) -> Comparison {
   claim result.trials.first_seed == experiment.seed and result.trials.flows == experiment.demand
 
-  Comparison { trials: Trials(experiment.seed, experiment.demand) }
+  Comparison { trials: Trials(experiment.seed, experiment.demand), picked: shelf.baseline }
 }
 
 // An hour takes some hundredths of a second, so a key never has long to wait.
@@ -21,6 +28,19 @@ pub fn Comparison.work(edit self, shelf: Shelf) {
   if not @trials.are_done(layouts) and ui.every("trial", 1ms) { @trials.run_next(layouts) }
 }
 
-pub fn handle_keys() -> Request {
-  if ui.is_pressed(:escape) or ui.is_pressed(:char('c')) { :close } else { :stay }
+pub fn Comparison.handle_keys(edit self, shelf: Shelf) -> Request {
+  if ui.is_pressed(:escape) or ui.is_pressed(:char('c')) { return :close }
+
+  picked = @picked else return :stay
+  if ui.is_pressed(:left) { @picked = beside(shelf.letters(), picked, -1) }
+  if ui.is_pressed(:right) { @picked = beside(shelf.letters(), picked, 1) }
+  if ui.is_pressed(:up) { @row = beside(results.groups, @row, -1) }
+  if ui.is_pressed(:down) { @row = beside(results.groups, @row, 1) }
+  :stay
+}
+
+// Picking stops at the ends.
+fn beside<T: Equal + Copy>(all: [T], picked: T, step: Int) -> T {
+  position = all.find(picked) else panic("what's picked is on the page")
+  all.get(position + step) else picked
 }

@@ -1,6 +1,6 @@
 // These drive the whole interface. The cases are those of the ticket that asked for this page.
 import extra/tui
-import ./desks { Desk, down, figures, keep_the_four, up }
+import ./desks { Desk, down, figures, keep_the_four, left, right, up }
 
 // It's paused at 0:00:00.
 fn desk_after(keys: Str, seed: Int = 1) -> Desk {
@@ -16,9 +16,9 @@ fn settle(edit desk: Desk, keys: Str) -> Text {
   screen
 }
 
-// The lines that have columns, without their padding.
+// The lines that have columns, without their padding or pointers.
 fn columns(screen: Str) -> List<Text> {
-  screen.lines().filter(line => line.contains("│")).map(line => {
+  screen.replace("▸", "").lines().filter(line => line.contains("│")).map(line => {
     line.split_text("│").map(cell => cell.words().list().join(" ")).join(" | ").trim()
   })
 }
@@ -69,6 +69,7 @@ test "no figure shows until all forty hours have been run with the present flows
   for done in 0..40 {
     expect screen.contains("Working out the figures: {done} of 40 hours")
     expect not screen.lines()[1..12].join("").bytes.any(byte => byte.is_digit())
+    expect not screen.contains("in each hour")
     screen = desk.wait(50ms)
   }
 
@@ -131,4 +132,55 @@ test "keeping and comparing leave the live run as it would have been" {
   expect_same_run(desk.app.study, undisturbed)
   expect screen.contains("paused  0:20:00")
   expect figures(screen, "All") == ["631", "27", "-", "64", "10", "-"]
+}
+
+// The layout and the row that the page points at.
+fn picks(screen: Str) -> List<Text> {
+  screen.split_text("▸").list()[1..].map(rest => Text(rest.words().list()[0]))
+}
+
+test "the baseline and All are picked at first, and picking stops at the ends" {
+  var desk = desk_after(keep_the_four)
+  expect picks(desk.press("c")) == ["A", "All"] and picks(desk.press(left + down)) == ["A", "All"]
+  for letter in ["B", "C", "D", "D"] { expect picks(desk.press(right)) == [letter, "All"] }
+  for row in ["Timid", "Steady", "Bold", "West", "South", "East", "North", "North"] {
+    expect picks(desk.press(up)) == ["D", row]
+  }
+
+  expect picks(desk.press(left + down)) == ["C", "East"] and picks(desk.press("cc")) == ["A", "All"]
+}
+
+fn hours(screen: Str, letter: Str) -> List<Int> {
+  line = screen.lines().first_where(line => line.starts_with(" {letter} ")) else return []
+  line.words().filter_map(word => word.to_int())
+}
+
+test "the picked row's hours are listed for every layout, in the order of their seeds" {
+  var desk = desk_after(keep_the_four)
+  screen = settle(edit desk, "c" + up.repeat(6))
+  expect screen.contains("East: delay per car in each hour")
+  expect hours(screen, "A") == [131, 68, 41, 53, 42, 72, 22, 42, 55, 123]
+  expect hours(screen, "B") == [13, 15, 16, 12, 28, 14, 14, 13, 16, 17]
+  expect hours(screen, "C").size == 10 and hours(screen, "D").size == 10
+
+  var watcher = desk_after("", seed: 3)
+  watcher.app.study.run(3600)
+  expect figures(watcher.press(""), "East")[1] == "41"
+}
+
+test "the hours start from the program's seed" {
+  var desk = desk_after("k", seed: Int.max_value())
+  screen = settle(edit desk, "c" + up.repeat(6))
+  expect hours(screen, "A") == [131, 147, 41, 68, 26, 45, 136, 83, 36, 85]
+  expect not screen.contains("…")
+}
+
+test "the picked layout is described" {
+  var desk = desk_after("k{up}l{right}ab{down}ssss{left}rk")
+  expect settle(edit desk, "c{right}").contains("""
+    Layout B  North  left: both  ahead: both  right: outer  no bypass  no signal
+              East   left: inner  ahead: outer  right: outer  bypass on  no signal
+              South  left: inner  ahead: both  right: outer  no bypass  red 20/30
+              West   left: inner  ahead: both  right: inner  no bypass  no signal
+    """)
 }

@@ -42,7 +42,7 @@ pub fn show(app: App) {
 
   if app.form is not none { return key_line("Flows", form_keys) }
 
-  entrance_line(app.selected, app.study.junction.entrance(app.selected))
+  key_line(app.selected.title, entrance_keys(app.study.junction.entrance(app.selected)))
 
   // A message moves down here when a trail needs the first line.
   message_or_keys(if app.study.followed is none { none } else { app.keeping }, main_keys)
@@ -59,7 +59,8 @@ fn message_or_keys(keeping: Keeping?, keys: Keys) {
   ui.label(message, Style { color: if outcome is :full { :red } else { :usual }, bold: true })
 }
 
-fn entrance_line(road: Road, entrance: Entrance) {
+// Each key that changes an entrance, with how it's set now.
+pub fn entrance_keys(entrance: Entrance) -> Keys {
   var keys: Keys = []
   for turn in Turn.all {
     keys.push((turn.name[..1], "{turn.name}: {entrance.marking(turn).name}"))
@@ -68,7 +69,7 @@ fn entrance_line(road: Road, entrance: Entrance) {
   timing = "red {entrance.red_seconds}/{signal_cycle}"
   keys.push(("b", if entrance.has_bypass { "bypass on" } else { "no bypass" }))
   keys.push(("s", if entrance.has_signal() { timing } else { "no signal" }))
-  key_line(road.title, keys)
+  keys
 }
 
 pub fn key_line(title: Str, keys: Keys) {

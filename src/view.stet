@@ -30,7 +30,7 @@ pub fn show(edit app: App) {
     if columns < least_columns or rows < least_rows {
       ui.text("Enlarge the terminal to {least_columns}×{least_rows}, or press q to quit.")
     } else if app.comparison is some(page) {
-      comparison_page.show(page, app.shelf, app.study.junction.entrances)
+      comparison_page.show(page, app.shelf, app.study.junction.entrances, rows)
     } else {
       screen(app, columns, rows)
     }
@@ -81,7 +81,7 @@ fn work_junction(edit app: App) {
     choose_trail(edit app)
     if ui.is_pressed(:char('d')) { app.form = Form(app.selected) }
     if ui.is_pressed(:char('k')) { app.keep_layout() }
-    if ui.is_pressed(:char('c')) { app.comparison = Comparison(app.study) }
+    if ui.is_pressed(:char('c')) { app.comparison = Comparison(app.study, app.shelf) }
   }
 
   run_clock(edit app)
@@ -92,7 +92,7 @@ fn work_comparison(edit app: App) {
 
   edit page = app.comparison else return
   page.work(app.shelf)
-  if comparison.handle_keys() is :close { app.comparison = none }
+  if page.handle_keys(app.shelf) is :close { app.comparison = none }
 }
 
 fn change_entrances(edit app: App) {
