@@ -28,7 +28,7 @@ pub fn Comparison.work(edit self, shelf: Shelf) {
   if not @trials.are_done(layouts) and ui.every("trial", 1ms) { @trials.run_next(layouts) }
 }
 
-pub fn Comparison.handle_keys(edit self, shelf: Shelf) -> Request {
+pub fn Comparison.handle_keys(edit self, edit shelf: Shelf) -> Request {
   if ui.is_pressed(:escape) or ui.is_pressed(:char('c')) { return :close }
 
   picked = @picked else return :stay
@@ -36,6 +36,12 @@ pub fn Comparison.handle_keys(edit self, shelf: Shelf) -> Request {
   if ui.is_pressed(:right) { @picked = beside(shelf.letters(), picked, 1) }
   if ui.is_pressed(:up) { @row = beside(results.groups, @row, -1) }
   if ui.is_pressed(:down) { @row = beside(results.groups, @row, 1) }
+  if ui.is_pressed(:char('b')) { shelf.make_baseline(picked) }
+  if ui.is_pressed(:char('x')) {
+    shelf.forget(picked)
+    @picked = shelf.baseline
+  }
+
   :stay
 }
 

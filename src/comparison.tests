@@ -27,6 +27,8 @@ fn roles(screen: Str) -> List<Text> { columns(screen)[..2] }
 
 fn rows(screen: Str) -> List<Text> { columns(screen)[3..] }
 
+fn delays(row: Str) -> List<Text> { row.split('|').map(cell => Text(cell.trim().cut(' ').0)) }
+
 const the_four: List<Text> = [
   "North | 35 5 34 | 23 6 23 | 17✓ 5 17 | 123✗ 6 89",
   "East | 65 7 72 | 16✓ 8 27 | 37✓ 6 62 | 15✓ 9✗ 24",
@@ -73,8 +75,8 @@ test "no figure shows until all forty hours have been run with the present flows
     screen = desk.wait(50ms)
   }
 
-  delays = rows(screen).map(row => row.split('|').map(cell => cell.trim().cut(' ').0))
-  expect delays[1][..3] == ["East", "16", "10✓"] and delays[2][..3] == ["South", "7", "13✗"]
+  expect delays(rows(screen)[1])[..3] == ["East", "16", "10✓"]
+  expect delays(rows(screen)[2])[..3] == ["South", "7", "13✗"]
   expect desk.session.next_timeout() is none
 }
 
@@ -119,16 +121,18 @@ fn expect_same_run(one: Study, other: Study) {
   expect one.history == other.history and one.followed == other.followed
 }
 
-test "keeping and comparing leave the live run as it would have been" {
+test "keeping, comparing and forgetting leave the live run as it would have been" {
   var desk = desk_after("")
-  _ = desk.press(".".repeat(600) + "w")
+  desk.app.study.run(600)
+  _ = desk.press("w")
   var undisturbed = copy desk.app.study
   _ = desk.press("kc")
   _ = desk.wait(each(0s, 200ms, 1s))
-  _ = desk.press(each("\x1b", "n\x1b"))
+  _ = desk.press(each("\x1b", "n\x1b", "bx\x1b"))
 
-  screen = desk.press(".".repeat(600))
+  desk.app.study.run(600)
   undisturbed.run(600)
+  screen = desk.press("")
   expect_same_run(desk.app.study, undisturbed)
   expect screen.contains("paused  0:20:00")
   expect figures(screen, "All") == ["631", "27", "-", "64", "10", "-"]
@@ -183,4 +187,70 @@ test "the picked layout is described" {
               South  left: inner  ahead: both  right: outer  no bypass  red 20/30
               West   left: inner  ahead: both  right: inner  no bypass  no signal
     """)
+}
+
+// The table without one of the four's columns, which are counted from 1.
+fn the_four_without(column: Size) -> List<Text> {
+  the_four.map(row => {
+    var cells = row.split_text(" | ").list()
+    _ = cells.remove(column)
+    cells.join(" | ")
+  })
+}
+
+test "the marks follow the baseline, and a forgotten letter is used again for other figures" {
+  var desk = desk_after(keep_the_four)
+  _ = settle(edit desk, "c")
+  var screen = desk.press("{right}b")
+  expect roles(screen)[0] == "| A | B baseline | C | D"
+  expect rows(screen).all(row => row.split('|').list()[2].is_ascii())
+  expect delays(rows(screen)[1]) == ["East", "65✗", "16", "37✗", "15"]
+
+  screen = desk.press("x")
+  expect roles(screen)[0] == "| A baseline | C | D" and picks(screen) == ["A", "All"]
+  expect rows(screen) == the_four_without(2) and hours(screen, "B").is_empty()
+
+  _ = desk.press("\x1b")
+  expect desk.press("{up}bk").contains("Kept as layout B.")
+  screen = settle(edit desk, "c")
+  expect rows(screen) != the_four
+  var just_a_and_b = desk_after("k{right}l{up}bk")
+  for index, row in rows(settle(edit just_a_and_b, "c")) {
+    expect rows(screen)[index].starts_with("{row} |")
+  }
+}
+
+test "a baseline stays until it's forgotten, and then the earliest letter takes over" {
+  var desk = desk_after(keep_the_four)
+  var screen = desk.press("c{right}{right}b{left}{left}x")
+  expect roles(screen)[0] == "| B | C baseline | D" and picks(screen)[0] == "C"
+  screen = desk.press("cskc")
+  expect roles(screen)[0] == "| A | B | C baseline | D" and picks(screen)[0] == "C"
+  screen = desk.press("x")
+  expect roles(screen)[0] == "| A baseline | B | D" and picks(screen)[0] == "A"
+  expect picks(desk.press(right + right))[0] == "D"
+}
+
+test "a layout can be forgotten while its hours are being run" {
+  var desk = desk_after(keep_the_four + "c")
+  expect desk.wait(750ms).contains("15 of 40") and desk.press("{right}x").contains("10 of 30")
+  expect rows(settle(edit desk, "")) == the_four_without(2)
+}
+
+test "once all are forgotten, the page says to press k, and the next one kept is the baseline" {
+  var desk = desk_after(keep_the_four)
+  expect desk.press("cxxxx").contains("press k") and desk.press("xb{right}{up}").contains("press k")
+  expect roles(desk.press("ckc")) == ["| A baseline", "| on the junction"]
+}
+
+test "other keys do nothing on the page, or behind it" {
+  var desk = desk_after("")
+  junction = desk.press(".".repeat(60) + "kw")
+  page = settle(edit desk, "c")
+  others = List.filled_by(95, index => Char(u8(32 + index))) + ['\t', '\x7f']
+  for key in others.filter(other => other is not 'b' | 'x' | 'c' | 'q' | '?') {
+    expect desk.press("{key}") == page
+  }
+
+  expect desk.press("{up}{left}\x1b") == junction
 }

@@ -18,7 +18,7 @@ const roomy_rows = 28
 const column_names = "delay  laps queue"
 const divider = Run { text: "│", style: palette.muted }
 
-const layout_keys: Keys = [("←→", "layout"), ("↑↓", "row")]
+const layout_keys: Keys = [("←→", "layout"), ("↑↓", "row"), ("b", "baseline"), ("x", "forget")]
 const closing_keys: Keys = [("esc", "close"), ("?", "help"), ("q", "quit")]
 
 table symbol(mark: Mark?) -> Run {

@@ -53,7 +53,7 @@ fn message_or_keys(keeping: Keeping?, keys: Keys) {
   message = match outcome {
     :kept(letter) => "Kept as layout {letter.title}."
     :already_kept(letter) => "Already kept as layout {letter.title}."
-    :full => "Not kept: there are four layouts already."
+    :full => "Not kept: there are four layouts already. To forget one, press c and use x."
   }
 
   ui.label(message, Style { color: if outcome is :full { :red } else { :usual }, bold: true })

@@ -62,3 +62,30 @@ spec fn Shelf.is_first_free(self, letter: Letter) -> Bool {
     if Int(other) < Int(letter) { @layout(other) is not none }
   }
 }
+
+pub fn Shelf.make_baseline(edit self, letter: Letter) {
+  require @layout(letter) is not none
+  claim @baseline == letter and @slots == old @slots
+
+  @baseline = letter
+}
+
+pub fn Shelf.forget(edit self, letter: Letter) {
+  // The others keep their letters.
+  claim every other: Letter {
+    @layout(other) == if other == letter { none } else { (old self).layout(other) }
+  }
+
+  claim if old @baseline != letter {
+    @baseline == old @baseline
+  } else if @baseline is some(heir) {
+    every other: Letter {
+      if @layout(other) is not none { Int(heir) <= Int(other) }
+    }
+  }
+
+  var slots = @slots
+  slots[Int(letter)] = none
+  earliest = Letter.all.first_where(other => slots[Int(other)] is not none)
+  self = Shelf { slots, baseline: if @baseline == letter { earliest } else { @baseline } }
+}

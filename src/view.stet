@@ -92,7 +92,7 @@ fn work_comparison(edit app: App) {
 
   edit page = app.comparison else return
   page.work(app.shelf)
-  if page.handle_keys(app.shelf) is :close { app.comparison = none }
+  if page.handle_keys(edit app.shelf) is :close { app.comparison = none }
 }
 
 fn change_entrances(edit app: App) {
