@@ -2,6 +2,7 @@
 // and the flows can't be changed in that time, so its figures are never out of date.
 import extra/term_ui as ui
 import ./drivers { Group }
+import ./entrances { Layout }
 import ./layouts { Letter, Shelf }
 import ./results
 import ./study { Study }
@@ -14,7 +15,7 @@ pub type Comparison {
   pub readonly row: Group = :everyone,
 }
 
-pub type Request = stay | close
+pub type Request = stay | close | put_on(Layout)
 
 pub fn Comparison.new(experiment: Study, shelf: Shelf) -> Comparison {
   claim result.trials.first_seed == experiment.seed and result.trials.flows == experiment.demand
@@ -32,6 +33,7 @@ pub fn Comparison.handle_keys(edit self, edit shelf: Shelf) -> Request {
   if ui.is_pressed(:escape) or ui.is_pressed(:char('c')) { return :close }
 
   picked = @picked else return :stay
+  if ui.is_pressed(:enter) { return :put_on(shelf.kept_layout(picked)) }
   if ui.is_pressed(:left) { @picked = beside(shelf.letters(), picked, -1) }
   if ui.is_pressed(:right) { @picked = beside(shelf.letters(), picked, 1) }
   if ui.is_pressed(:up) { @row = beside(results.groups, @row, -1) }

@@ -1,6 +1,7 @@
 // These drive the whole interface. The cases are those of the ticket that asked for this page.
 import extra/tui
 import ./desks { Desk, down, figures, keep_the_four, left, right, up }
+import ./trails { Followed }
 
 // It's paused at 0:00:00.
 fn desk_after(keys: Str, seed: Int = 1) -> Desk {
@@ -128,7 +129,7 @@ test "keeping, comparing and forgetting leave the live run as it would have been
   var undisturbed = copy desk.app.study
   _ = desk.press("kc")
   _ = desk.wait(each(0s, 200ms, 1s))
-  _ = desk.press(each("\x1b", "n\x1b", "bx\x1b"))
+  _ = desk.press(each("\x1b", "n\x1b", "bx\x1b", "\r"))
 
   desk.app.study.run(600)
   undisturbed.run(600)
@@ -239,7 +240,8 @@ test "a layout can be forgotten while its hours are being run" {
 
 test "once all are forgotten, the page says to press k, and the next one kept is the baseline" {
   var desk = desk_after(keep_the_four)
-  expect desk.press("cxxxx").contains("press k") and desk.press("xb{right}{up}").contains("press k")
+  expect desk.press("cxxxx").contains("press k")
+    and desk.press("xb\r{right}{up}").contains("press k")
   expect roles(desk.press("ckc")) == ["| A baseline", "| on the junction"]
 }
 
@@ -253,4 +255,31 @@ test "other keys do nothing on the page, or behind it" {
   }
 
   expect desk.press("{up}{left}\x1b") == junction
+}
+
+test "Enter puts the picked layout on the junction, and every car stays where it is" {
+  var desk = desk_after("k{right}b{down}ss")
+  desk.app.study.run(480)
+  before = desk.app.study.junction.traffic.cars
+  [bypassing] = before.filter(car => car.place is :bypass(:east, _)) else panic("there's just one")
+  desk.app.study.followed = Followed { car: bypassing }
+
+  screen = desk.press("c\r")
+  expect desk.app.study.junction.entrances == Study(1).junction.entrances
+  expect desk.app.study.junction.traffic.cars == before
+  expect figures(screen, "All")[1..3] == ["18", "19"] and screen.count("▲") == 1
+
+  desk.app.study.run(300)
+  gone = desk.app.study.followed else panic("the trail was lost")
+  expect gone.has_left and gone.car.place == :bypass(:east, 8) and gone.car.driver.to() == :north
+  expect figures(desk.press(""), "All")[..4] == ["171", "29", "19", "23"]
+}
+
+test "after Enter and n, an hour's table is the first of that layout's compared hours" {
+  (steps, letter) = each((0, "A"), (1, "B"))
+  var desk = desk_after("k{down}ssk{up}bd900d", seed: 7)
+  compared = hours(settle(edit desk, "c" + right.repeat(steps)), letter)[0]
+  _ = desk.press("\rn")
+  desk.app.study.run(3600)
+  expect figures(desk.press(""), "All")[1] == "{compared}"
 }

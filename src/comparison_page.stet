@@ -18,7 +18,14 @@ const roomy_rows = 28
 const column_names = "delay  laps queue"
 const divider = Run { text: "│", style: palette.muted }
 
-const layout_keys: Keys = [("←→", "layout"), ("↑↓", "row"), ("b", "baseline"), ("x", "forget")]
+const layout_keys: Keys = [
+  ("←→", "layout"),
+  ("↑↓", "row"),
+  ("b", "baseline"),
+  ("x", "forget"),
+  ("enter", "apply"),
+]
+
 const closing_keys: Keys = [("esc", "close"), ("?", "help"), ("q", "quit")]
 
 table symbol(mark: Mark?) -> Run {
@@ -47,7 +54,7 @@ pub fn show(page: Comparison, shelf: Shelf, present: Layout, rows: Size) {
       if is_ready { hourly_delays(page, shelf) }
     })
 
-    describe(picked, layout_of(shelf, picked))
+    describe(picked, shelf.kept_layout(picked))
   })
 
   footer.key_line("", layout_keys + closing_keys)
@@ -60,12 +67,8 @@ fn show_nothing_kept() {
   footer.key_line("", closing_keys)
 }
 
-fn layout_of(shelf: Shelf, letter: Letter) -> Layout {
-  shelf.layout(letter) else panic("only layouts that are kept are drawn")
-}
-
 fn score_of(page: Comparison, shelf: Shelf, letter: Letter, group: Group) -> Score {
-  layout = layout_of(shelf, letter)
+  layout = shelf.kept_layout(letter)
   hours = page.trials.ten_hours(layout) else panic("no figure is drawn until all hours are done")
   Score(hours, group)
 }

@@ -16,7 +16,8 @@ const page = """
   space   pause      .  run one second      + -  faster, slower
   n       empty the roads, and rerun the same drivers
   k       keep this layout (all arrows, bypasses and signals) as A to D
-  c       compare the kept layouts over the same ten hours
+  c       compare the kept layouts over the same ten hours. There, arrows
+          pick, b sets the baseline, x forgets, and enter applies a layout
 
   The table counts since your last change, which is ▲ under the graphs.
   "cars" got out, "/car" is the seconds lost per car on its whole trip so

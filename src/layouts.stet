@@ -27,6 +27,10 @@ pub fn Shelf.new() -> Shelf { Shelf {} }
 
 pub fn Shelf.layout(self, letter: Letter) -> Layout? { @slots[Int(letter)] }
 
+pub fn Shelf.kept_layout(self, letter: Letter) -> Layout {
+  @layout(letter) else panic("only a layout that's kept is drawn or picked")
+}
+
 pub fn Shelf.letters(self) -> List<Letter> {
   Letter.all.filter(letter => @layout(letter) is not none)
 }

@@ -73,6 +73,9 @@ fn Observer.watch_change(edit self, edit experiment: Study, change: Change) {
   match change {
     :signal(road) => @signal_presses[Int(road)] += 1
     :flow(road, turn, flow) => @flows.set(road, turn, flow)
+    :layout(layout) => for index, entrance in layout {
+      @signal_presses[index] = entrance.red_seconds / 5
+    }
     :repaint(_, _) | :bypass(_) => {}
   }
 
@@ -256,4 +259,21 @@ test "a queue that reaches beyond the map outlasts each kind of change" {
 
 test "the observer agrees with what was, after periods long enough to keep" {
   observe(3, [:signal(:south), :bypass(:east)], seconds_apart: each(119, 120))
+}
+
+test "a whole layout can be put on and taken off while cars are queuing" {
+  opening = Junction().entrances
+  var other = opening
+  for edit entrance in other {
+    for turn in Turn.all { entrance.repaint(turn) }
+    entrance.toggle_bypass()
+    entrance.next_signal()
+  }
+
+  observe(0, [
+    :flow(:west, :right, 3600),
+    :flow(:west, :left, 900),
+    :layout(other),
+    :layout(opening),
+  ])
 }

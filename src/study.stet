@@ -7,7 +7,12 @@ import ./roads { Road, Turn }
 import ./tally { Tally }
 import ./trails { Followed }
 
-pub type Change = repaint(Road, Turn) | bypass(Road) | signal(Road) | flow(Road, Turn, Flow)
+pub type Change =
+  | repaint(Road, Turn)
+  | bypass(Road)
+  | signal(Road)
+  | flow(Road, Turn, Flow)
+  | layout(Layout)
 
 // A period shorter than this many seconds isn't kept for comparison, so several quick changes are
 // compared, as one, with what came before them all.
@@ -45,14 +50,19 @@ pub fn Study.apply(edit self, change: Change) {
   // No change moves a car or takes one away, on the map or beyond it.
   claim @junction.is_same_but_for_entrances(old @junction)
 
-  // Only its own change alters a road's signal, its bypass or one of its arrows.
-  claim every road: Road {
-    (was, entrance) = (old @junction.entrances[Int(road)], @junction.entrances[Int(road)])
-    (entrance.red_seconds != was.red_seconds) == (change == :signal(road))
-      and (entrance.has_bypass != was.has_bypass) == (change == :bypass(road))
-      and every turn: Turn {
-        (entrance.marking(turn) != was.marking(turn)) == (change == :repaint(road, turn))
-      }
+  // A whole layout is put on as it is. Otherwise, only its own change alters a road's signal, its
+  // bypass or one of its arrows.
+  claim if change is :layout(layout) {
+    @junction.entrances == layout
+  } else {
+    every road: Road {
+      (was, entrance) = (old @junction.entrances[Int(road)], @junction.entrances[Int(road)])
+      (entrance.red_seconds != was.red_seconds) == (change == :signal(road))
+        and (entrance.has_bypass != was.has_bypass) == (change == :bypass(road))
+        and every turn: Turn {
+          (entrance.marking(turn) != was.marking(turn)) == (change == :repaint(road, turn))
+        }
+    }
   }
 
   // A flow is set as asked, and the others stay as they were.
@@ -72,6 +82,7 @@ pub fn Study.apply(edit self, change: Change) {
     :bypass(road) => @junction.entrance(road).toggle_bypass()
     :signal(road) => @junction.entrance(road).next_signal()
     :flow(from, turn, flow) => @demand.set(from, turn, flow)
+    :layout(layout) => @junction.entrances = layout
   }
 
   @history.mark_change()

@@ -88,11 +88,26 @@ fn work_junction(edit app: App) {
 }
 
 fn work_comparison(edit app: App) {
-  claim identical(app.study, old app.study)
+  // The live run is left alone, unless another layout is put on the junction, as one change.
+  claim if Study.apply never called { identical(app.study, old app.study) }
+  claim Study.apply.calls.size <= 1
+  claim before Study.apply(experiment, change) {
+    change is :layout(layout)
+      and layout != experiment.junction.entrances
+      and Comparison.handle_keys returned :put_on(layout)
+  }
 
   edit page = app.comparison else return
   page.work(app.shelf)
-  if page.handle_keys(edit app.shelf) is :close { app.comparison = none }
+  match page.handle_keys(edit app.shelf) {
+    :stay => return
+    :close => {}
+    :put_on(layout) => if layout != app.study.junction.entrances {
+      app.study.apply(:layout(layout))
+    }
+  }
+
+  app.comparison = none
 }
 
 fn change_entrances(edit app: App) {
