@@ -8,6 +8,9 @@ import ./results
 import ./study { Study }
 import ./trials { Trials }
 
+// An hour is run at each beat. With a shorter one, a key that's slow to read never gets its turn.
+const beat = 5ms
+
 pub type Comparison {
   pub readonly trials: Trials,
   // It's none if nothing is kept.
@@ -26,7 +29,7 @@ pub fn Comparison.new(experiment: Study, shelf: Shelf) -> Comparison {
 // An hour takes some hundredths of a second, so a key never has long to wait.
 pub fn Comparison.work(edit self, shelf: Shelf) {
   layouts = shelf.layouts()
-  if not @trials.are_done(layouts) and ui.every("trial", 1ms) { @trials.run_next(layouts) }
+  if not @trials.are_done(layouts) and ui.every("trial", beat) { @trials.run_next(layouts) }
 }
 
 pub fn Comparison.handle_keys(edit self, edit shelf: Shelf) -> Request {

@@ -36,3 +36,12 @@ test "it says so if there's no terminal" {
   Terminal.attached = false
   expect main() == 1 and Log.lines.any(line => line.contains("can't use the terminal"))
 }
+
+test "Esc and q don't wait for the comparison's figures" {
+  run_as_written()
+  Stdin.after(1s, "kskskskc")
+  Stdin.after(1005ms, each("q", "\x1b"))
+  Stdin.after(3s, "q")
+  expect main() == 0
+  expect Stdout.out.contains("Working") and not Stdout.out.contains("longest")
+}

@@ -41,6 +41,16 @@ fn main() {
   wait_for(terminal, edit screen, "300×  0:2")
   terminal.add("w".bytes)
   wait_for(terminal, edit screen, "s lost")
+
+  // Four layouts are compared under those flows. Esc and q come while that's being worked out.
+  terminal.add("kskbklkc".bytes)
+  wait_for(terminal, edit screen, "of 40 hours")
+  terminal.add("\x1b".bytes)
+  wait_for(terminal, edit screen, "300×")
+  terminal.add("c".bytes)
+  wait_for(terminal, edit screen, "All    │ 1686    13")
+  terminal.add("cc".bytes)
+  wait_for(terminal, edit screen, "of 40 hours")
   terminal.add("q".bytes)
 
   // Read to the end, since it can't end while the terminal's buffer is full.
