@@ -38,6 +38,9 @@ fn total(hours: TenHours, group: Group) -> Counts {
   claim result.departures == hours.sum(hour => hour.tally.of_group(group).departures)
   claim result.seconds_stopped == hours.sum(hour => hour.tally.of_group(group).seconds_stopped)
   claim result.extra_laps == hours.sum(hour => hour.tally.of_group(group).extra_laps)
+  claim result.carried_over.cars == hours.sum(hour => hour.tally.of_group(group).carried_over.cars)
+  claim result.carried_over.delay
+    == hours.sum(hour => hour.tally.of_group(group).carried_over.delay)
 
   var counts = Counts {}
   for hour in hours { counts.add(hour.tally.of_group(group)) }
