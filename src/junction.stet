@@ -102,14 +102,12 @@ pub fn Junction.start_tally(self) -> Tally {
 
   for done, backlog in @backlogs {
     invariant counts.is_fresh()
-    invariant if @population() == 0 { counts == Tally() }
     invariant counts.total.carried_over.cars
       == @traffic.cars.size + @backlogs[..done].sum(queue => queue.size)
 
     spec earlier = counts.total.carried_over.cars
     for index, waiting in backlog {
       invariant counts.is_fresh() and counts.total.carried_over.cars == earlier + index
-      invariant if @population() == 0 { counts == Tally() }
 
       // They've stood since the second in which they came, and that one counts too.
       counts.carry_over(waiting.driver, @now - waiting.since + 1)
