@@ -17,6 +17,10 @@ pub type Comparison {
   pub readonly picked: Letter?,
   pub readonly row: Group = :everyone,
 }
+  // The seed and the flows stay as they were when the page opened.
+  claim every method {
+    @trials.first_seed == old @trials.first_seed and @trials.flows == old @trials.flows
+  }
 
 pub type Request = stay | close | put_on(Layout)
 
