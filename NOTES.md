@@ -1,7 +1,9 @@
 # Notes
 
 ## Open questions about the spec
-None.
+- What should a driver do whose blocked exit is full? It holds five cars, and the ticket's cases stop
+  at four. The ring never stops, so for now they go once more around, and the lap is counted. The
+  other choice is to queue on the ring, which would also halt drivers who are bound elsewhere.
 
 ## Rules that must always hold
 1. Two cars never share a cell.
@@ -17,6 +19,8 @@ None.
    or the drivers still to come.
 9. The comparison never shows a total from fewer than ten hours, from earlier flows or from a
    forgotten layout.
+10. No car leaves the map by a blocked road, and every block ends by itself.
+11. Blocking never alters which drivers come, and no figure of a run without `e` depends on it.
 
 ## Other rules
 - Traffic drives on the right, so the ring turns anticlockwise.
@@ -40,6 +44,13 @@ None.
 - Beyond the map, a road has one lane, so a driver whose lane is full holds up all those behind.
 - With a bypass open, every right turn uses it. It has its own lane out, so it needs no gap.
 - A signal is red for the first 5, 10, 15 or 20 seconds of every 30. All signals keep the same time.
+- A block holds a road's exit, and the bypass that leads there, at the map's edge for the next 60
+  simulated seconds. The first car leaves in the 61st. Another `e` sets it back to 60.
+- A driver who finds the first cell of their exit taken stays on the outer lane for an extra lap.
+- Standing on an exit or a bypass counts in the driver's own rows, and in the queue of the road that
+  they came from. Their trail says "waiting to leave".
+- A block isn't a change, or part of a layout. It outlasts any change, and only `n` ends it early.
+- A block's sign hides no car, lamp or count. In the footer, a trail covers `e` along with `t` and `w`.
 - A flow is 0 to 3,600 cars an hour, which is a car every second. More is refused, and so is anything
   but digits. Pasted text is ignored.
 - In the form, `d`, `q` and `?` always work, and Space and `n` do until a flow has been begun.
