@@ -13,6 +13,9 @@ pub type Car {
   // The cells that it has left, oldest first. Extra laps after the first cover no new ground, so
   // they're left out.
   pub readonly trail: List<Place> = [],
+  // How far it has driven round the outer lane since it first found no room on its exit. There's
+  // only one way to go, so the trail doesn't list those cells.
+  detour_distance: Size = 0,
   pub readonly is_stopped: Bool = false,
   pub readonly seconds_stopped: Size,
   pub readonly ring_distance: Size = 0,
@@ -38,10 +41,12 @@ pub type Car {
     :approach(_, _, cell) => @trail.size <= cell
     :bypass(_, cell) => @trail.size <= cell
     :ring(:inner, _) => @trail.size <= road_cells + min(@ring_distance, 2 * ring_cells)
+    :ring(:outer, _) if @detour_distance > 0 => @trail.size + road_cells <= longest_trail
     :ring(:outer, cell) =>
-      @trail.size + distance(cell, @driver.to().exit_cell) + road_cells <= longest_trail
+      @trail.size + distance(cell, @driver.to().exit_cell) + road_cells < longest_trail
     :exit(_, cell) => @trail.size + road_cells - 1 - cell <= longest_trail
   }
+  claim if @detour_distance > 0 { @place is :ring(:outer, _) | :exit(_, _) }
 
 // The road that a car in this place can no longer avoid leaving by.
 pub spec fn way_out(place: Place) -> Road? {
@@ -101,6 +106,12 @@ pub fn Car.cell_ahead(self) -> Place? {
   }
 }
 
+// Where a car that's about to turn off goes instead, if there's no room on its exit.
+pub fn Car.cell_past_exit(self) -> Place? {
+  cell = @driver.to().exit_cell
+  if @place == :ring(:outer, cell) { :ring(:outer, (cell + 1) % ring_cells) } else { none }
+}
+
 // The cell of the ring that the driver wants a gap for, either to enter or to change lanes.
 pub fn Car.wanted_cell(self) -> Place? {
   // On the ring, a driver looks for a gap just when they're on the inner lane and their exit is
@@ -133,8 +144,12 @@ pub fn Car.is_at_edge(self) -> Bool {
   }
 }
 
+pub spec fn Car.can_reach(self, target: Place) -> Bool {
+  @cell_ahead() == target or @wanted_cell() == target or @cell_past_exit() == target
+}
+
 pub fn Car.move_to(edit self, target: Place) {
-  proved require @cell_ahead() == target or @wanted_cell() == target
+  proved require @can_reach(target)
   claim @place == target and @driver == old @driver
 
   // A car never skips a cell, so `ring_distance`, which the laps account for, is all that it drove.
@@ -150,7 +165,9 @@ pub fn Car.move_to(edit self, target: Place) {
     @ring_distance += 1
   }
 
-  if not is_retracing { @trail.push(@place) }
+  is_on_detour = @detour_distance > 0 and target is :ring(:outer, _)
+  if is_on_detour or @cell_past_exit() == target { @detour_distance += 1 }
+  if not is_retracing and not is_on_detour { @trail.push(@place) }
   @place = target
   @is_stopped = false
 }
@@ -158,6 +175,14 @@ pub fn Car.move_to(edit self, target: Place) {
 pub fn Car.wait(edit self) {
   @is_stopped = true
   @seconds_stopped += 1
+}
+
+// The cells of the outer lane that it has reached since it first found no room on its exit.
+pub fn Car.detour(self) -> List<Place> {
+  first = @driver.to().exit_cell + 1
+  List.filled_by(min(@detour_distance, ring_cells), past => {
+    Place.ring(:outer, (first + past) % ring_cells)
+  })
 }
 
 // The seconds that it has lost so far, compared with having the junction to itself.

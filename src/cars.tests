@@ -56,3 +56,19 @@ test "the trail of a car that keeps circling stops growing, and still leads out"
   expect car.trail[22..46] == List.filled_by(24, past => Place.ring(:inner, (18 + past) % 24))
   expect car.trail.last_items(6)[..3] == [:ring(:inner, 17), :ring(:outer, 17), :exit(:east, 0)]
 }
+
+test "each time that a car passes its exit on the outer lane is a lap, and its trail stays short" {
+  (from, laps) = (each(Road.all), each(1, 2, 1000))
+  var car = car_on_ring(from, :ahead, :outer), direct = car_on_ring(from, :ahead, :outer)
+  drive(edit car, 10)
+  for _ in 0..laps {
+    car.move_to(car.cell_past_exit() else panic("it isn't at its exit"))
+    drive(edit car, 23)
+  }
+
+  drive_to_end(edit car)
+  drive_to_end(edit direct)
+  expect car.extra_laps == laps and car.delay() == 24 * laps
+  expect car.place == direct.place and car.trail.size == direct.trail.size + 1
+  expect car.detour().size == 24 and direct.detour().is_empty()
+}

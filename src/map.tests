@@ -84,3 +84,36 @@ test "a trail changes color where its driver missed their exit" {
 
   expect colors == [palette.trail, palette.lapped_trail]
 }
+
+fn drive(edit car: Car, cells: Size) {
+  for _ in 0..cells {
+    car.move_to(car.cell_ahead() else car.wanted_cell() else panic("it's at the edge"))
+  }
+}
+
+fn trail_colors(car: Car, places: [Place]) -> List<Color?> {
+  frame = picture(Junction(), car)
+  places.map(place => {
+    (mark, style) = mark_at(frame, center_of(place))
+    if mark == '◆' { some(style.color) } else { none }
+  })
+}
+
+test "a trail follows a driver past their exit on the outer lane, in the color of an extra lap" {
+  var car = Car(driver(:north, :right), :approach(:north, :outer, 0), 0)
+  drive(edit car, 9)
+  car.move_to(car.cell_past_exit() else panic("it isn't at its exit"))
+  drive(edit car, 1)
+
+  places: List<Place> = [
+    :approach(:north, :outer, 4),
+    :ring(:outer, 5),
+    :ring(:outer, 6),
+    :ring(:outer, 8),
+    :exit(:west, 0),
+  ]
+  (plain, lapped) = (some(palette.trail), some(palette.lapped_trail))
+  expect trail_colors(car, places) == [plain, plain, lapped, none, none]
+  drive(edit car, 27)
+  expect trail_colors(car, places) == [plain, lapped, lapped, lapped, lapped]
+}

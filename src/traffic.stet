@@ -173,7 +173,7 @@ fn Traffic.has_gap(self, lane: Lane, cell: RingCell, gap: Gap) -> Bool {
 // Every move of every car is made here.
 fn Traffic.move(edit self, index: Size, target: Place) {
   require index < @cars.size
-  proved require @cars[index].cell_ahead() == target or @cars[index].wanted_cell() == target
+  proved require @cars[index].can_reach(target)
   proved require every car in @cars { car.place != target }
 
   // A driver enters or changes lanes only when the gap meets that driver's own requirement.
