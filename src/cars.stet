@@ -144,6 +144,10 @@ pub fn Car.is_at_edge(self) -> Bool {
   }
 }
 
+pub fn Car.can_leave(self, blocked_exits: [Road]) -> Bool {
+  @is_at_edge() and not blocked_exits.has(@driver.to())
+}
+
 pub spec fn Car.can_reach(self, target: Place) -> Bool {
   @cell_ahead() == target or @wanted_cell() == target or @cell_past_exit() == target
 }

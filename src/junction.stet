@@ -6,6 +6,8 @@ import ./roads { Lane, Place, Road }
 import ./tally { Tally }
 import ./traffic { Traffic, cars_of, laps_of }
 
+const block_seconds = 60
+
 type Waiting { driver: Driver, since: Size }
 
 pub type Junction {
@@ -17,6 +19,8 @@ pub type Junction {
   backlogs: [Deque<Waiting>; 4] = [Deque(), Deque(), Deque(), Deque()],
   // How many of each nerve are in each backlog, so that a long one takes no longer to count.
   backlog_nerves: [[Size; 3]; 4] = [[0; 3]; 4],
+  // The last second in which each road's exit is blocked.
+  blocked_until: [Size; 4] = [0; 4],
 }
   claim every road: Road {
     @backlogs[Int(road)].all(waiting => waiting.driver.from == road)
@@ -46,6 +50,15 @@ pub fn Junction.is_red(self, road: Road) -> Bool {
   claim result == @is_red_at(road, @now)
 
   @entrance(road).is_red(@now)
+}
+
+pub fn Junction.block_exit(edit self, road: Road) {
+  @blocked_until[Int(road)] = @now + block_seconds
+}
+
+// For how many of the coming seconds no car may leave by this road.
+pub fn Junction.seconds_blocked(self, road: Road) -> Size {
+  max(@blocked_until[Int(road)] - @now, 0)
 }
 
 pub fn Junction.backlog(self, road: Road) -> Size { @backlogs[Int(road)].size }
@@ -149,15 +162,16 @@ pub fn Junction.step(edit self, arriving: [Driver], edit counts: Tally) -> List<
   // The roads that are held are just those whose own light is red in this second.
   claim @now == old @now + 1 and @entrances == old @entrances
   claim Traffic.step.calls.size == 1
-  claim before Traffic.step(_, held) {
+  claim before Traffic.step(_, held, _) {
     every road: Road { held.has(road) == (old self).is_red_at(road, old @now + 1) }
   }
 
   // Nobody comes onto the map in a lane that isn't for their turn.
   claim before Traffic.admit(_, driver, start, _) { (old self).obeys_markings(driver, start) }
 
+  blocked_exits = Road.all.filter(road => @seconds_blocked(road) > 0)
   @now += 1
-  outcome = @traffic.step(Road.all.filter(road => @is_red(road)))
+  outcome = @traffic.step(Road.all.filter(road => @is_red(road)), blocked_exits)
   @join_backlogs(arriving)
   @admit_from_backlogs()
   counts.record(arriving, outcome)

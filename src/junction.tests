@@ -69,3 +69,37 @@ test "with a choice of lanes, a driver goes by the cars on their own road" {
   lane: Lane = if busy_road == road and busy_turn is :right { :inner } else { :outer }
   expect junction.traffic.cars[2].place == :approach(road, lane, 0)
 }
+
+test "a block holds its own road's exit and the bypass that leads there, until the 61st second" {
+  (from, blocked) = (each(Road.all), each(Road.all))
+  var junction = Junction()
+  if each(false, true) { junction.entrance(from).toggle_bypass() }
+  junction.block_exit(blocked)
+  junction.send(platoon(1, from, :right))
+
+  departures = (junction.run(59).size, junction.run(1).size)
+  expect departures == if roads.destination(from, :right) == blocked { (0, 1) } else { (1, 0) }
+}
+
+test "a blocked exit holds five cars, and the sixth goes round without holding up the ring" {
+  var junction = Junction()
+  junction.block_exit(:west)
+  junction.send(platoon(6, :north, :right) + platoon(1, :north, :ahead))
+  expect junction.run(59).map(car => car.driver.to()) == [:south]
+  expect junction.traffic.cars.filter(car => car.is_stopped).map(car => car.place)
+    == [4, 3, 2, 1, 0].map(cell => Place.exit(:west, cell))
+  expect junction.queue(:north) == 5 and junction.queue(:west) == 0
+  expect junction.run(30).map(car => car.extra_laps) == [0, 0, 0, 0, 0, 2]
+}
+
+test "a blocked bypass backs up beyond the map, and still holds its cars once it's removed" {
+  var junction = Junction()
+  junction.entrance(:north).toggle_bypass()
+  junction.block_exit(:west)
+  junction.send(platoon(12, :north, :right))
+  expect junction.run(29).is_empty() and junction.backlog(:north) == 3
+  expect junction.queue(:north) == 12
+
+  junction.entrance(:north).toggle_bypass()
+  expect junction.run(30).is_empty() and junction.run(9).size == 12
+}

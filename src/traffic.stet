@@ -67,7 +67,7 @@ pub fn Traffic.admit(edit self, driver: Driver, place: Place, seconds_stopped: S
 }
 
 // Runs one second. Cars on the ring go first, and those at a give-way line take what gaps are left.
-pub fn Traffic.step(edit self, red_lights: [Road]) -> Outcome {
+pub fn Traffic.step(edit self, red_lights: [Road], blocked_exits: [Road]) -> Outcome {
   // Each car leaves only by its intended exit, and none vanishes.
   claim every car in result.departed { way_out(car.place) == car.driver.to() }
   claim @cars.size + result.departed.size == old @cars.size
@@ -86,8 +86,8 @@ pub fn Traffic.step(edit self, red_lights: [Road]) -> Outcome {
     if car.place is :approach(road, _, _) and target is :ring(_, _) { not red_lights.has(road) }
   }
 
-  departed = @cars.filter(car => car.is_at_edge())
-  @cars.retain(car => not car.is_at_edge())
+  departed = @cars.filter(car => car.can_leave(blocked_exits))
+  @cars.retain(car => not car.can_leave(blocked_exits))
   prove @cars.size + departed.size == old @cars.size
   spec staying = @cars
 
@@ -95,8 +95,8 @@ pub fn Traffic.step(edit self, red_lights: [Road]) -> Outcome {
   for index in 0..@cars.size {
     invariant are_new_laps(missed_exit, staying, @cars)
 
-    next = @cars[index].cell_ahead() else {
-      at_line.push(index)
+    next = @next_cell(@cars[index]) else {
+      if @cars[index].is_at_edge() { @cars[index].wait() } else { at_line.push(index) }
       continue
     }
 
@@ -118,6 +118,12 @@ pub fn Traffic.step(edit self, red_lights: [Road]) -> Outcome {
   }
 
   Outcome { departed, missed_exit }
+}
+
+// The ring never stops, so a driver with no room to turn off goes once more around.
+fn Traffic.next_cell(self, car: Car) -> Place? {
+  ahead = try car.cell_ahead()
+  if car.cell_past_exit() is some(past) and not @is_free(ahead) { past } else { ahead }
 }
 
 fn Traffic.enter_or_wait(edit self, index: Size, red_lights: [Road]) {

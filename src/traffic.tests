@@ -5,9 +5,14 @@ fn Traffic.send(edit self, from: Road, turn: Turn, lane: Lane, gap: Gap = 1) {
   if not @admit(driver, :approach(from, lane, 0), 0) { panic("the lane is full") }
 }
 
-fn Traffic.run(edit self, seconds: Int, red_lights: [Road] = []) -> List<Car> {
+fn Traffic.run(
+  edit self,
+  seconds: Int,
+  red_lights: [Road] = [],
+  blocked_exits: [Road] = [],
+) -> List<Car> {
   var departed = List<Car>()
-  for _ in 0..seconds { departed.append(@step(red_lights).departed) }
+  for _ in 0..seconds { departed.append(@step(red_lights, blocked_exits).departed) }
   departed
 }
 
