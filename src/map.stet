@@ -18,6 +18,7 @@ table pointing_to(road: Road) -> Str {
 pub fn draw(edit frame: Frame, site: Junction, selected: Road, followed: Car?) {
   draw_asphalt(edit frame, site, selected)
   for road in Road.all { draw_markings(edit frame, site, road, selected) }
+  for road in Road.all { draw_block(edit frame, road, site.seconds_blocked(road)) }
   draw_legend(edit frame)
   if followed is some(car) { draw_trail(edit frame, car, selected) }
   for car in site.traffic.cars { draw_car(edit frame, car, followed?.driver == car.driver) }
@@ -95,6 +96,14 @@ fn draw_markings(edit frame: Frame, site: Junction, road: Road, selected: Road) 
     beside = if shows_bypass(site, road) { 5.6 } else { 3.4 }
     put(edit frame, plan.on_road(road, beside, 10.0), count, palette.heading, shift)
   }
+}
+
+// The sign stands between the exit and the bypass, where the smallest map has just four columns.
+fn draw_block(edit frame: Frame, road: Road, seconds_left: Size) {
+  if seconds_left == 0 { return }
+
+  style = Style { color: :red, bold: true }
+  put(edit frame, plan.on_road(road, -2.4, 9.0), "⊘{seconds_left}", style, shift: -1)
 }
 
 fn draw_legend(edit frame: Frame) {

@@ -117,3 +117,37 @@ test "a trail follows a driver past their exit on the outer lane, in the color o
   drive(edit car, 27)
   expect trail_colors(car, places) == [plain, lapped, lapped, lapped, lapped]
 }
+
+fn characters(site: Junction, rows: Size) -> List<List<Char>> {
+  var frame = Frame((2 * rows, rows))
+  draw(edit frame, site, :south, none)
+  frame.runs().map(runs => runs.map(run => run.text).join("").pad_end(2 * rows).char_list())
+}
+
+test "a block's sign is beside its own exit, and covers nothing on a crowded map" {
+  (blocked, rows) = (each(Road.all), each(plan.least_rows, 22, 32, 42))
+  var site = Junction()
+  for road in Road.all {
+    site.entrance(road).toggle_bypass()
+    site.entrance(road).next_signal()
+    site.block_exit(road)
+  }
+
+  everyone = Road.all.flat_map(road => Turn.all.map(turn => driver(road, turn)))
+  run(edit site, 60, List.filled_by(16_000, index => everyone[index % everyone.size]))
+  bare = characters(site, rows)
+  site.block_exit(blocked)
+
+  (exit_column, exit_row) = Projection(2 * rows, rows).locate(center_of(:exit(blocked, 3)))
+  var sign = ""
+  for row, line in characters(site, rows) {
+    for column, mark in line {
+      if mark == bare[row][column] { continue }
+      expect bare[row][column] == ' '
+      expect (column - exit_column).abs() + 2 * (row - exit_row).abs() <= rows / 5
+      sign.push_char(mark)
+    }
+  }
+
+  expect sign == "⊘60"
+}

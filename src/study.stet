@@ -89,6 +89,9 @@ pub fn Study.apply(edit self, change: Change) {
   @begin_period()
 }
 
+// A block isn't a change, so the table keeps counting.
+pub fn Study.block_exit(edit self, road: Road) { @junction.block_exit(road) }
+
 // Empties the roads, and sends the same drivers again from the start.
 pub fn Study.restart(edit self) {
   claim @junction.entrances == old @junction.entrances and @demand == old @demand

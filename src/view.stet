@@ -79,6 +79,7 @@ fn work_junction(edit app: App) {
   } else {
     change_entrances(edit app)
     choose_trail(edit app)
+    if ui.is_pressed(:char('e')) { app.study.block_exit(app.selected) }
     if ui.is_pressed(:char('d')) { app.form = Form(app.selected) }
     if ui.is_pressed(:char('k')) { app.keep_layout() }
     if ui.is_pressed(:char('c')) { app.comparison = Comparison(app.study, app.shelf) }
