@@ -47,6 +47,7 @@
 - A block holds a road's exit, and the bypass that leads there, at the map's edge for the next 60
   simulated seconds. The first car leaves in the 61st. Another `e` sets it back to 60.
 - A driver who finds the first cell of their exit taken stays on the outer lane for an extra lap.
+- Cars on an exit move before all others, from the front, so its queue moves off at a car a second.
 - Standing on an exit or a bypass counts in the driver's own rows, and in the queue of the road that
   they came from. Their trail says "waiting to leave".
 - A block isn't a change, or part of a layout. It outlasts any change, and only `n` ends it early.

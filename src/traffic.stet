@@ -4,7 +4,7 @@ import ./drivers { Driver, Gap, Group }
 import ./roads { Lane, Place, RingCell, Road, distance }
 
 pub type Traffic {
-  // In the order that they came, so the front of a queue moves before the rest of it.
+  // In the order that they came, so the front of an entrance's queue moves before the rest of it.
   pub readonly cars: List<Car> = [],
 }
   // Two cars never share a cell.
@@ -92,7 +92,7 @@ pub fn Traffic.step(edit self, red_lights: [Road], blocked_exits: [Road]) -> Out
   spec staying = @cars
 
   var missed_exit = List<Driver>(), at_line = List<Size>()
-  for index in 0..@cars.size {
+  for index in @driving_order() {
     invariant are_new_laps(missed_exit, staying, @cars)
 
     next = @next_cell(@cars[index]) else {
@@ -120,10 +120,27 @@ pub fn Traffic.step(edit self, red_lights: [Road], blocked_exits: [Road]) -> Out
   Outcome { departed, missed_exit }
 }
 
+// Cars reach an exit in any order, so they take their turns by cell, from the front. That comes
+// before anyone on the ring looks for room there.
+fn Traffic.driving_order(self) -> List<Size> {
+  var order = List<Size>()
+  order.reserve(@cars.size)
+  for index, car in @cars {
+    if car.place is :exit(_, _) { order.push(index) }
+  }
+
+  order.sort_by(index => if @cars[index].place is :exit(_, cell) { -cell } else { 0 })
+  for index, car in @cars {
+    if car.place is not :exit(_, _) { order.push(index) }
+  }
+
+  order
+}
+
 // The ring never stops, so a driver with no room to turn off goes once more around.
 fn Traffic.next_cell(self, car: Car) -> Place? {
   ahead = try car.cell_ahead()
-  if car.cell_past_exit() is some(past) and not @is_free(ahead) { past } else { ahead }
+  if ahead is :exit(_, 0) and not @is_free(ahead) { car.cell_past_exit() } else { ahead }
 }
 
 fn Traffic.enter_or_wait(edit self, index: Size, red_lights: [Road]) {

@@ -71,3 +71,27 @@ test "a driver goes round again rather than move out on the tail of a car that's
   departed = traffic.run(60).sorted_by(car => car.driver.number)
   expect departed.map(car => (car.extra_laps, car.seconds_stopped)) == [(1, 0), (0, 0)]
 }
+
+test "an exit's queue moves off as one, even if those behind came onto the map first" {
+  var traffic = Traffic()
+  traffic.send(:south, :left, :outer)
+  traffic.send(:east, :ahead, :outer)
+  traffic.send(:north, :right, :outer)
+  expect traffic.run(40, blocked_exits: [:west]).is_empty()
+  expect traffic.cars.map(car => car.place) == [:exit(:west, 2), :exit(:west, 3), :exit(:west, 4)]
+  expect traffic.run(3).map(car => car.driver.from) == [:north, :east, :south]
+}
+
+test "a driver turns off if their full exit begins to move just as they reach it" {
+  (seconds_blocked, laps) = each((11, 0), (12, 1))
+  var traffic = Traffic()
+  traffic.send(:south, :left, :outer)  // It's due to turn off in the 22nd second.
+  for _ in 0..5 {
+    traffic.send(:north, :right, :outer)
+    _ = traffic.run(2)
+  }
+
+  _ = traffic.run(seconds_blocked, blocked_exits: [:west])
+  expect not traffic.is_free(:exit(:west, 0))
+  expect traffic.run(40).map(car => car.extra_laps) == [0, 0, 0, 0, 0, laps]
+}
