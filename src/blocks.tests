@@ -40,6 +40,9 @@ test "e blocks the picked exit for a minute, and those who stand there count for
   expect on_exit(desk, :east) == [1, 2, 3, 4]
   expect Road.all.map(road => desk.app.study.junction.queue(road)) == [0, 1, 1, 3]
   expect figures(screen, "West")[..2] == ["1", "15"] and figures(screen, "All")[..2] == ["12", "4"]
+
+  trail = desk.press("w").lines()[21]
+  expect trail.starts_with("#2 W→E") and trail.ends_with(" 39s lost, waiting to leave")
 }
 
 test "the exit clears from the 61st second, and it's the west that has paid" {

@@ -58,6 +58,7 @@ fn Followed.activity(self, site: Junction) -> Text {
     :approach(_, _, _) => if @car.is_stopped { "queuing" } else { "approaching" }
     :ring(_, _) if wants_gap => "can't get across"
     :ring(lane, _) => "on the {lane.name} lane"
+    :bypass(_, _) | :exit(_, _) if @car.is_stopped => "waiting to leave"
     :bypass(_, _) => "on the bypass"
     :exit(_, _) => "leaving"
   }

@@ -64,3 +64,18 @@ test "a driver at the line is at a red light only until it turns green" {
   for _ in 0..5 { run_second(edit site) }
   expect Followed { car: site.traffic.cars[0] }.activity(site) == expected
 }
+
+test "a driver on the way out is waiting to leave just while they stand still" {
+  (has_bypass, moving) = each((false, "leaving"), (true, "on the bypass"))
+  var site = Junction(), counts = Tally(), story = List<Text>()
+  if has_bypass { site.entrance(:west).toggle_bypass() }
+  site.block_exit(:south)
+  _ = site.step([1, 2].map(number => Driver { ..bold, number, turn: :right }), edit counts)
+  while site.traffic.cars.last() is some(car) {
+    story.push(Followed { car }.activity(site))
+    _ = site.step([], edit counts)
+  }
+
+  story.dedup()
+  expect story.last_items(3) == [moving, "waiting to leave", moving]
+}
