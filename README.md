@@ -16,10 +16,11 @@ so a driver who finds no gap to move out goes once more around.
 | l, a, r | Moves its left, ahead or right arrow: inner lane, both, outer lane |
 | b | Adds or removes its bypass, for right turns |
 | s | Adds a signal, lengthens its red, or removes it |
+| e | Blocks that road's exit for 60 simulated seconds |
 | d | Opens the form for the cars an hour between each pair of roads |
 | t, w, Esc | Trails a driver from that entrance, or the one who's worst off, or nobody |
 | Space, `.`, +, - | Pauses, runs one second, speeds up, slows down |
-| n | Empties the roads, and reruns the same drivers with the present markings |
+| n | Empties the roads, clears any blocks, and reruns the same drivers with the present markings |
 | k | Keeps the layout, which is every entrance's arrows, bypass and signal, as A to D |
 | c | Compares the kept layouts over the same ten hours |
 | ?, q | Shows the help, quits |
@@ -28,6 +29,12 @@ The graphs show each entrance's queue, with ▲ at your changes. The table count
 change, by the road that drivers came from and by nerve: the cars that got out, the seconds lost per
 car, and the extra laps, in all and for every 100 cars that got out. A driver who was already here
 brings along the seconds that they had lost. "was" is the same figure before the change.
+
+**Blocking an exit.** A bus stops, or a class crosses the road. After `e`, no car leaves by the picked
+road for a minute, from its exit or from the bypass that leads there, and a sign such as ⊘42 shows the
+seconds that are left. Another `e` sets it back to 60. The wait counts in each driver's own rows, and
+in the queue of the road that they came from. An exit holds five cars, and a driver who finds it full
+goes once more around. A block isn't a change, so the table keeps counting, and it's no part of a layout.
 
 **Comparing layouts.** One hour can mislead, so `c` tries each kept layout for ten separate hours,
 from empty roads, with the present flows. Every layout meets the same drivers, those of your seed and

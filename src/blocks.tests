@@ -117,3 +117,9 @@ test "e blocks nothing from the flow form or the help" {
   screen = desk.press(keys)
   expect screen.contains(shown) and not screen.contains("⊘")
 }
+
+test "the footer and the help both name the key" {
+  var desk = Desk()
+  expect desk.press("").lines()[21].ends_with("  e block exit")
+  expect desk.press("?").contains("e       block its exit for 60 seconds")
+}

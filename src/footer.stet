@@ -29,15 +29,17 @@ const form_keys: Keys = [
   ("esc", "close"),
 ]
 
-const trail_keys: Keys = [
+// `e` is here because the other two lines are full at 80 columns.
+const top_keys: Keys = [
   ("t", "trail a driver from this road"),
   ("w", "trail the one who's worst off"),
+  ("e", "block exit"),
 ]
 
 pub fn show(app: App) {
   match app.study.followed {
     some(followed) => ui.label(followed.describe(app.study.junction), Style { color: :yellow })
-    none => message_or_keys(app.keeping, if app.form is none { trail_keys } else { [] })
+    none => message_or_keys(app.keeping, if app.form is none { top_keys } else { [] })
   }
 
   if app.form is not none { return key_line("Flows", form_keys) }

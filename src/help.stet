@@ -11,6 +11,7 @@ const page = """
   b       add or remove its bypass, for cars turning right
   s       add a signal, lengthen its red (seconds in 30), or remove it;
           green gives no priority, so a signal helps the other roads
+  e       block its exit for 60 seconds (⊘); if it fills, drivers go round
   t w     trail a driver from it, or the one worst off; esc stops
   d       enter the cars an hour between each pair of roads
   space   pause      .  run one second      + -  faster, slower
