@@ -57,9 +57,13 @@ fn Sheet.check(self, period: Period) {
   }
 }
 
+// The student presses `e` when the clock shows this second.
+type Block { at: u8, road: Road }
+
 // They know the seed and see each change, so they can tell who is coming and when a light is red.
 type Observer {
   arrivals: Arrivals,
+  blocks: List<Block>,
   flows: Demand = Demand.rush_hour(),
   signal_presses: [Size; 4] = [0; 4],
   now: Size = 0,
@@ -83,7 +87,15 @@ fn Observer.watch_change(edit self, edit experiment: Study, change: Change) {
   @sheet = Sheet { at_start: @present.values() }
 }
 
+fn Observer.is_blocked(self, road: Road) -> Bool {
+  @blocks.any(block => block.road == road and 1 <= @now - block.at <= 60)
+}
+
 fn Observer.watch_second(edit self, edit experiment: Study) {
+  for block in @blocks {
+    if block.at == @now { experiment.block_exit(block.road) }
+  }
+
   experiment.run(1)
   @now += 1
   @sheet.seconds += 1
@@ -96,6 +108,7 @@ fn Observer.watch_second(edit self, edit experiment: Study) {
   occupied = Set.of(site.traffic.cars.map(car => car.place))
   expect occupied.size == site.traffic.cars.size
 
+  blocked = Road.all.filter(road => @is_blocked(road))
   var gone = List<Driver>(), beyond_map = [0; 4], standing = [0; 4]
   on_map = Map.of(site.traffic.cars, car => (Int(car.driver.number), car))
   for number, edit record in @present {
@@ -104,6 +117,7 @@ fn Observer.watch_second(edit self, edit experiment: Study) {
       if before is some(place) {
         is_red = @now % 30 < 5 * (@signal_presses[Int(driver.from)] % 5)
         check_move(site, occupied, place, car, is_red)
+        check_way_out(site, place, car, blocked.has(driver.to()))
       }
 
       record.see(car.place, edit @sheet)
@@ -150,6 +164,7 @@ fn Observer.see_off(edit self, driver: Driver) {
   intended = Road.all[(Int(record.driver.from) + Int(record.driver.turn) + 1) % 4]
   expect record.place == :exit(intended, 4)
     or record.place == :bypass(Road.all[(Int(intended) + 1) % 4], 8)
+  expect not @is_blocked(intended)
   @sheet.mark(driver, :left)
   @sheet.finished.push(record)
 }
@@ -170,6 +185,24 @@ fn check_move(site: Junction, occupied: Set<Place>, before: Place, car: Car, is_
     }
     else => panic("a car came back onto the ring")
   }
+}
+
+// Nobody stands on the way out, or is turned away from it, unless a block's queue reaches them.
+fn check_way_out(site: Junction, before: Place, car: Car, is_blocked: Bool) {
+  (cells_ahead, queue) = match before {
+    :exit(road, cell) if car.place == before => (4 - cell, exit_from_edge(road))
+    :bypass(road, cell) if car.place == before =>
+      (8 - cell, List.filled_by(9, back => Place.bypass(road, 8 - back)))
+    :ring(:outer, cell) if cell == car.driver.to().exit_cell and car.place is :ring(_, _) =>
+      (5, exit_from_edge(car.driver.to()))
+    else => return
+  }
+
+  expect is_blocked and queue[..cells_ahead].all(place => not site.traffic.is_free(place))
+}
+
+fn exit_from_edge(road: Road) -> List<Place> {
+  List.filled_by(5, back => Place.exit(road, 4 - back))
 }
 
 // Within a second, drivers take turns: lane changes in the order of the list, and then entries. So
@@ -216,8 +249,8 @@ fn check_delay(row: Counts, seen: [Record]) {
   expect 2 * (shown * seen.size - seen.sum(record => record.delay())).abs() <= seen.size
 }
 
-fn observe(seed: u8, changes: [Change], seconds_apart: Size = 20) {
-  var experiment = Study(seed), observer = Observer { arrivals: Arrivals(seed) }
+fn observe(seed: u8, changes: [Change], seconds_apart: Size = 20, blocks: [Block] = []) {
+  var experiment = Study(seed), observer = Observer { arrivals: Arrivals(seed), blocks }
   for change in changes {
     observer.watch_change(edit experiment, change)
     for _ in 0..seconds_apart { observer.watch_second(edit experiment) }
@@ -276,4 +309,24 @@ test "a whole layout can be put on and taken off while cars are queuing" {
     :layout(other),
     :layout(opening),
   ])
+}
+
+test "whichever exits are blocked, the same drivers come, the rules hold and everyone gets out" (
+  seed: u8,
+  changes: [Change; 8],
+  blocks: [Block; 8],
+) {
+  observe(seed, changes, blocks: blocks)
+}
+
+test "the ring keeps moving, and then clears, when exits are kept blocked for five minutes" {
+  closed: List<Road> = each([:west], [:north, :east, :south, :west])
+  blocks = closed.flat_map(road => List.filled_by(6, press => Block { at: u8(50 * press), road }))
+  changes = [
+    Change.flow(:south, :left, 3600),
+    :bypass(:north),
+    :flow(:north, :right, 1800),
+    :signal(:east),
+  ]
+  observe(u8(each(0..3)), changes, seconds_apart: 60, blocks: blocks)
 }

@@ -128,7 +128,7 @@ test "while it's paused, only n and the dot move a car or take one away" {
   expect desk.app.study.junction.backlog(:south) > 0
 
   for road_key in [down, left, up, right] {
-    for keys in ["l", "a", "r", "b", "b", "s", "t", "w", "+", "-", "d0\rd", "d7\x1b", "??"] {
+    for keys in ["l", "a", "r", "b", "b", "s", "e", "t", "w", "+", "-", "d0\rd", "d7\x1b", "??"] {
       _ = desk.press(road_key + keys)
       expect desk.cars() == before
     }

@@ -7,11 +7,14 @@ import settings
 import tasks
 import extra/tui
 
-// Plays the program's output on `screen`, which is a terminal emulator, until that shows `text`.
-fn wait_for(terminal: net.Conn, edit screen: tui.Pane, text: Str) {
-  while not screen.frame(0).text().contains(text) {
+// Plays the program's output on `screen`, which is a terminal emulator, until that shows `text`,
+// or until it doesn't.
+fn wait_for(terminal: net.Conn, edit screen: tui.Pane, text: Str, is_shown: Bool = true) {
+  while screen.frame(0).text().contains(text) != is_shown {
     output = tasks.limit_waits(10s, () => terminal.next()) catch _ { none }
-    _ = screen.push(output else panic("it didn't show {text}, but {screen.frame(0).text()}"))
+    _ = screen.push(
+      output else panic("while watching for {text}, it stuck at {screen.frame(0).text()}")
+    )
   }
 }
 
@@ -41,6 +44,12 @@ fn main() {
   wait_for(terminal, edit screen, "300×  0:2")
   terminal.add("w".bytes)
   wait_for(terminal, edit screen, "s lost")
+
+  // All four exits are blocked under those flows, and the clock runs on past the blocks' end.
+  terminal.add(" \x1b[Ae\x1b[Be\x1b[Ce\x1b[De.".bytes)
+  wait_for(terminal, edit screen, "⊘59")
+  terminal.add(" ".bytes)
+  wait_for(terminal, edit screen, "⊘", is_shown: false)
 
   // Four layouts are compared under those flows. Esc and q come while that's being worked out.
   terminal.add("kskbklkc".bytes)
