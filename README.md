@@ -63,7 +63,7 @@ the East row to see how much one hour differs from the next. Then pick your favo
 Enter to watch it.
 
 ## What's proved
-These hold for any flows, and any changes made while the traffic runs.
+These hold for any flows, and any changes or blocks made while the traffic runs.
 
 | Proved | Where the proof stops, and only tests go on |
 |-|-|
@@ -71,10 +71,12 @@ These hold for any flows, and any changes made while the traffic runs.
 | A driver enters the ring or changes lanes only with their own gap clear in each lane that they join or cross, at the moment when they move. | Which gaps go with which nerve. |
 | A driver who looks for a gap and has one takes it, unless their light is red. On the inner lane, they want one just when their exit is next. | That each driver gets to look in every second, and in what order. |
 | A car moves only to an adjoining cell, and leaves only by its intended exit. That's the road to its left, ahead or to its right by the compass. | That the roads and arrows are drawn on the right sides. |
-| A car's extra laps account for all that it drives on the ring beyond the shortest way. Its trail never holds more than 72 cells. | The laps that are drawn on the car and its trail. |
+| A car's extra laps account for all that it drives on the ring beyond the shortest way. Its trail never holds more than 72 cells, besides any lap of the outer lane, which is drawn from a count. | The laps that are drawn on the car and its trail. |
 | Each second adds every new lap, arrival, departure and car that's standing still to its own road's row, its own nerve's row and the total, and to no other row. | That a car is marked as standing still just when it didn't move, and that a period keeps these counts from one second to the next. |
 | In each second, every driver who has come stays on the map or in the queue beyond it, unless they leave by their exit. No change to an arrow, a bypass, a signal, a flow or the whole layout moves a car or takes one away. No cell is a dead end. | That a queued car moves onto the map, that everyone gets out once no more cars come, and that `n` is the only key that empties the roads. |
 | Nobody enters on red. A road is held just for the first 5, 10, 15 or 20 seconds of every 30, as its own signal is set, and never without one. | That the lamp on the map agrees. |
+| No car leaves the map by a blocked road, from its exit or a bypass, and a car at the edge of any other road does leave. A block never has more than 60 seconds left, and loses one in each second. No change alters a block, and a rerun clears them all. | That cars close up behind the first and move off together, that a driver is only turned away from a full exit, and that the sign agrees. |
+| Blocking sets that road to 60 seconds, and alters nothing else: no other block, car, layout, table or graph. Each second's drivers are drawn from the seed and the flows alone. | That `e` blocks the picked road, and blocks nothing from the form, the help or the comparison. That figures without `e` are as they were before there were blocks. |
 | A change alters the arrow, bypass, signal or flow that it names, and no other. A whole layout is put on just as it is, and leaves the flows alone. A rerun keeps them all. | Which change each key makes, how a typed flow is read, and that a rerun brings the same drivers. |
 | A car comes onto the map in a lane that has the arrow for its turn. Drivers take the bypass just when it's open and they're turning right. | The choice between two lanes that both have the arrow. |
 | Delay is shared among the cars that were here at the change and those that came since, and laps among those that left, to the nearest whole number. | That each car that was here goes in its own rows, with what it had lost. Which column each figure is printed in, and its color. |
@@ -93,10 +95,10 @@ at run time.
 
 ## What's only tested
 An observer watches the cars while arrows, bypasses, signals, flows and whole layouts are changed at
-random. It checks that everyone gets out in the end and that the ring never stops. It keeps its own
-counts of each driver's delay, each queue, and each row's figures for now and for "was", and they
-have to agree. Each row's delay has to be the mean of its drivers'. Other tests cover the rest of
-the right-hand column, and the rate of arrivals, the mix of nerves and the graphs.
+random, and exits are blocked. It checks that everyone gets out in the end and that the ring never
+stops. It keeps its own counts of each driver's delay, each queue, and each row's figures for now and
+for "was", and they have to agree. Each row's delay has to be the mean of its drivers'. Other tests
+cover the rest of the right-hand column, and the rate of arrivals, the mix of nerves and the graphs.
 
 A compared hour is checked against watching a rerun, for random seeds, layouts and flows. Tests also
 check that the page fits 80×24, and that Esc and `q` don't wait for its figures.

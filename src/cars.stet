@@ -164,13 +164,14 @@ pub fn Car.move_to(edit self, target: Place) {
   }
 
   is_retracing = @extra_laps >= 2 and target is :ring(:inner, _)
+  is_turned_away = @cell_past_exit() == target
+  is_on_detour = @detour_distance > 0 and target is :ring(:outer, _)
   if @place is :ring(_, from) and target is :ring(_, to) and from != to {
     if @cells_to_exit(from) == 0 { @extra_laps += 1 }
     @ring_distance += 1
   }
 
-  is_on_detour = @detour_distance > 0 and target is :ring(:outer, _)
-  if is_on_detour or @cell_past_exit() == target { @detour_distance += 1 }
+  if is_turned_away or is_on_detour { @detour_distance += 1 }
   if not is_retracing and not is_on_detour { @trail.push(@place) }
   @place = target
   @is_stopped = false

@@ -34,10 +34,16 @@ pub type Junction {
   claim every road: Road {
     @backlog_nerves[Int(road)].sum() == @backlogs[Int(road)].size
   }
+  // No block has more than a minute to run.
+  claim every road: Road { @blocked_until[Int(road)] <= @now + 60 }
 
 pub fn Junction.new() -> Junction { Junction {} }
 
-pub fn Junction.of(layout: Layout) -> Junction { Junction { entrances: layout } }
+pub fn Junction.of(layout: Layout) -> Junction {
+  claim every road: Road { result.seconds_blocked(road) == 0 }
+
+  Junction { entrances: layout }
+}
 
 pub fn Junction.entrance(self, road: Road) -> edit Entrance { @entrances[Int(road)] }
 
@@ -100,6 +106,10 @@ pub spec fn Junction.is_same_but_for_entrances(self, other: Junction) -> Bool {
   identical(self, Junction { ..other, entrances: @entrances })
 }
 
+pub spec fn Junction.is_same_but_for_blocks(self, other: Junction) -> Bool {
+  @now == other.now and identical(self, Junction { ..other, blocked_until: @blocked_until })
+}
+
 // A tally that starts now, with the drivers who are here.
 pub fn Junction.start_tally(self) -> Tally {
   claim result.is_fresh() and result.total.carried_over.cars == @population()
@@ -142,6 +152,17 @@ pub fn Junction.step(edit self, arriving: [Driver], edit counts: Tally) -> List<
   }
 
   claim every car in result { way_out(car.place) == car.driver.to() }
+
+  // No car leaves the map by a blocked road, and every block gets a second nearer to its end.
+  claim every car in result { (old self).seconds_blocked(car.driver.to()) == 0 }
+  claim every road: Road {
+    @seconds_blocked(road) == max((old self).seconds_blocked(road) - 1, 0)
+  }
+
+  // Nobody is kept at the edge by a block that has ended, or by another road's.
+  claim every car in old @traffic.cars {
+    if car.is_at_edge() and (old self).seconds_blocked(car.driver.to()) == 0 { result.has(car) }
+  }
 
   // Every extra lap is counted in its driver's rows and no others, even while they're still
   // circling.

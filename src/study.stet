@@ -47,7 +47,7 @@ spec fn Study.is_at_start(self, seed: Int, layout: Layout, flows: Demand) -> Boo
 }
 
 pub fn Study.apply(edit self, change: Change) {
-  // No change moves a car or takes one away, on the map or beyond it.
+  // No change moves a car or takes one away, on the map or beyond it. Nor does it end a block.
   claim @junction.is_same_but_for_entrances(old @junction)
 
   // A whole layout is put on as it is. Otherwise, only its own change alters a road's signal, its
@@ -90,7 +90,18 @@ pub fn Study.apply(edit self, change: Change) {
 }
 
 // A block isn't a change, so the table keeps counting.
-pub fn Study.block_exit(edit self, road: Road) { @junction.block_exit(road) }
+pub fn Study.block_exit(edit self, road: Road) {
+  claim every other: Road {
+    @junction.seconds_blocked(other)
+      == if other == road { 60 } else { (old @junction).seconds_blocked(other) }
+  }
+
+  // It leaves alone the cars, the layout, the table, the graphs and the drivers still to come.
+  claim @junction.is_same_but_for_blocks(old @junction)
+  claim identical(self, Study { ..old self, junction: @junction })
+
+  @junction.block_exit(road)
+}
 
 // Empties the roads, and sends the same drivers again from the start.
 pub fn Study.restart(edit self) {
@@ -139,6 +150,14 @@ pub fn Study.run(edit self, seconds: Size) {
 
 fn Study.step(edit self) {
   claim @unaccounted() == (old self).unaccounted()
+
+  // Who comes is drawn once a second from the seed and the flows, whatever is blocked.
+  claim Arrivals.next_second.calls.size == 1
+  claim before Arrivals.next_second(source, flows) {
+    identical(source, old @arrivals) and flows == old @demand
+  }
+
+  claim before Junction.step(_, drivers, _) { Arrivals.next_second returned drivers }
 
   arriving = @arrivals.next_second(@demand)
   departed = @junction.step(arriving, edit @current.tally)

@@ -75,6 +75,17 @@ pub fn Traffic.step(edit self, red_lights: [Road], blocked_exits: [Road]) -> Out
     cars_of(driver, @cars) + cars_of(driver, result.departed) == cars_of(driver, old @cars)
   }
 
+  // Nobody leaves by a blocked road, and every car at the edge of another road does leave.
+  claim every car in result.departed {
+    every road in blocked_exits { way_out(car.place) != road }
+  }
+
+  claim every car in old @cars {
+    if car.is_at_edge() and way_out(car.place) is some(road) and not blocked_exits.has(road) {
+      result.departed.has(car)
+    }
+  }
+
   // Every lap that begins is reported, with its own driver.
   claim every group: Group {
     laps_of(group, @cars) + laps_of(group, result.departed)
@@ -123,14 +134,28 @@ pub fn Traffic.step(edit self, red_lights: [Road], blocked_exits: [Road]) -> Out
 // Cars reach an exit in any order, so they take their turns by cell, from the front. That comes
 // before anyone on the ring looks for room there.
 fn Traffic.driving_order(self) -> List<Size> {
+  // Each car gets just one turn.
+  claim every index in result { index < @cars.size }
+  claim every index in 0..@cars.size { result.count_of(index) == 1 }
+
   var order = List<Size>()
   order.reserve(@cars.size)
   for index, car in @cars {
+    invariant every other in 0..@cars.size {
+      order.count_of(other)
+        == if other < index and @cars[other].place is :exit(_, _) { 1 } else { 0 }
+    }
+
     if car.place is :exit(_, _) { order.push(index) }
   }
 
   order.sort_by(index => if @cars[index].place is :exit(_, cell) { -cell } else { 0 })
   for index, car in @cars {
+    invariant every other in 0..@cars.size {
+      order.count_of(other)
+        == if other < index or @cars[other].place is :exit(_, _) { 1 } else { 0 }
+    }
+
     if car.place is not :exit(_, _) { order.push(index) }
   }
 
@@ -153,6 +178,8 @@ fn Traffic.enter_or_wait(edit self, index: Size, red_lights: [Road]) {
     @cars[index].place == if may_go { wanted } else { car.place }
   }
 
+  claim every group: Group { laps_of(group, @cars) == laps_of(group, old @cars) }
+
   is_held = @cars[index].place is :approach(road, _, _) and red_lights.has(road)
   if is_held or not @take_gap(index) { @cars[index].wait() }
 }
@@ -166,6 +193,8 @@ fn Traffic.take_gap(edit self, index: Size) -> Bool {
     == ((old @cars[index]).wanted_cell() is some(wanted)
       and meets_requirement(old @cars, old @cars[index], wanted))
   claim if result { (old @cars[index]).wanted_cell() == @cars[index].place }
+
+  claim every group: Group { laps_of(group, @cars) == laps_of(group, old @cars) }
 
   some(:ring(lane, cell)) = @cars[index].wanted_cell() else return false
   (gap, to) = (@cars[index].driver.gap, @cars[index].driver.to())
