@@ -63,42 +63,55 @@ the East row to see how much one hour differs from the next. Then pick your favo
 Enter to watch it.
 
 ## What's proved
-These hold for any flows, and any changes or blocks made while the traffic runs.
+These hold for any flows, and any changes or blocks made while the traffic runs. They share three gaps:
 
-| Proved | Where the proof stops, and only tests go on |
+- **The screen is only tested.** That includes where cars, arrows, lamps, signs and trails are drawn,
+  and each figure's row, column and color.
+- **The keys are only tested.** That includes which action a key takes, on which road or layout, when
+  it's switched off, and how a typed flow is read.
+- **A crash isn't ruled out.** Indexes, sums and the range of a flow are checked as the program runs.
+
+| Proved of the traffic | Only tested |
 |-|-|
-| Two cars never share a cell. | That no two cells are drawn in the same spot. |
-| A driver enters the ring or changes lanes only with their own gap clear in each lane that they join or cross, at the moment when they move. | Which gaps go with which nerve. |
-| A driver who looks for a gap and has one takes it, unless their light is red. On the inner lane, they want one just when their exit is next. | That each driver gets to look in every second, and in what order. |
-| A car moves only to an adjoining cell, and leaves only by its intended exit. That's the road to its left, ahead or to its right by the compass. | That the roads and arrows are drawn on the right sides. |
-| A car's extra laps account for all that it drives on the ring beyond the shortest way. Its trail never holds more than 72 cells, besides any lap of the outer lane, which is drawn from a count. | The laps that are drawn on the car and its trail. |
-| Each second adds every new lap, arrival, departure and car that's standing still to its own road's row, its own nerve's row and the total, and to no other row. | That a car is marked as standing still just when it didn't move, and that a period keeps these counts from one second to the next. |
-| In each second, every driver who has come stays on the map or in the queue beyond it, unless they leave by their exit. No change to an arrow, a bypass, a signal, a flow or the whole layout moves a car or takes one away. No cell is a dead end. | That a queued car moves onto the map, that everyone gets out once no more cars come, and that `n` is the only key that empties the roads. |
-| Nobody enters on red. A road is held just for the first 5, 10, 15 or 20 seconds of every 30, as its own signal is set, and never without one. | That the lamp on the map agrees. |
-| No car leaves the map by a blocked road, from its exit or a bypass, and a car at the edge of any other road does leave. A block never has more than 60 seconds left, and loses one in each second. No change alters a block, and a rerun clears them all. | That cars close up behind the first and move off together, that a driver is only turned away from a full exit, and that the sign agrees. |
-| Blocking sets that road to 60 seconds, and alters nothing else: no other block, car, layout, table or graph. Each second's drivers are drawn from the seed and the flows alone. | That `e` blocks the picked road, and blocks nothing from the form, the help or the comparison. That figures without `e` are as they were before there were blocks. |
-| A change alters the arrow, bypass, signal or flow that it names, and no other. A whole layout is put on just as it is, and leaves the flows alone. A rerun keeps them all. | Which change each key makes, how a typed flow is read, and that a rerun brings the same drivers. |
-| A car comes onto the map in a lane that has the arrow for its turn. Drivers take the bypass just when it's open and they're turning right. | The choice between two lanes that both have the arrow. |
-| Delay is shared among the cars that were here at the change and those that came since, and laps among those that left, to the nearest whole number. | That each car that was here goes in its own rows, with what it had lost. Which column each figure is printed in, and its color. |
-| Each row is given its own drivers' counts, for now and for "was". A change or a rerun starts the counts afresh from the cars that are here, and the period that it ends becomes "was" if it lasted two minutes or more. | That all eight rows are drawn, under the right names. |
-| The driver who's worst off has the most extra laps, and of those the most delay. | That `w` picks from all the cars on the map, and that the trail keeps up. |
-| A new layout gets the first free letter, and is refused only if four others are kept. None has two letters, and keeping or forgetting one leaves the rest alone. While any is kept, one of them is the baseline. If that's forgotten, the earliest letter takes over. | That the keys act on the right layout, and what `k` says. |
-| Keeping a layout leaves the whole live run as it was. So do working out the figures and the page's keys, unless they put a different layout on the junction, which is one change. | That only Enter does so, and that the clock and the junction's keys are off while the page is open. |
-| After `n`, the run is just as a new one would be with that layout, those flows and that seed, but for "was". A layout's hours are only given out when there are ten, each worked out from its own seed in order, that layout, and the flows when the page opened. | That a compared hour is 3,600 seconds of such a new run, and so has the figures that you'd get by watching. |
-| A compared delay or lap figure comes from its row's counts in all ten hours, added together. It's better or worse just when it's lower or higher both overall and in nine hours or more, seed by seed. | The longest queues. That each figure is judged against the baseline's, and drawn in its own row and column. |
+| Two cars never share a cell. | |
+| A driver enters the ring or changes lanes only if, as they move, their own gap is clear in each lane that they join or cross. | Which gaps go with which nerve. |
+| A driver who looks for a gap and has one takes it, unless their light is red, or they're level with their exit and a car is on its first cell. On the inner lane, they want a gap just when their exit is next. | That each driver gets to look in every second, and in what order. |
+| A car moves only to an adjoining cell, and leaves only by its intended exit. No cell is a dead end. | That everyone gets out once no more cars come. |
+| A driver stays on the map, or in the queue beyond it, until they leave by their exit or you rerun. No change moves a car or takes one away. | That a queued car moves onto the map. |
+| A car comes onto the map in a lane that has the arrow for its turn. It takes the bypass just when that's open and it's turning right. | The choice between two lanes that both have the arrow. |
+| Nobody enters on red. A light is red just for the first 5, 10, 15 or 20 seconds of every 30, as it's set. A road without a signal is never held at red. | |
+| No car leaves the map by a blocked road, from its exit or a bypass. A car at the edge of any other road does leave. | That cars close up behind the first and move off together, and that a driver is only turned away from a full exit. |
+| A block starts at 60 seconds, and loses one in each second. No change alters it, and a rerun clears it. | |
+| Starting a block alters nothing else: no other block, car, layout, table, graph or driver still to come. | That the same drivers keep coming while it lasts. That a run without `e` has the figures that it had before there were blocks. |
+| A change alters the arrow, bypass, signal or flow that it names, and no other. A whole layout is put on just as it is, and leaves the flows alone. | That changing the layout doesn't alter who comes. |
+| A rerun keeps the layout and the flows. Apart from "was", it starts just as a new run would with those and the same seed. | That it goes on to bring the same drivers. |
 
-A car has only one method that moves it, and the compiler checks that it's only called in the step
-that these proofs cover.
+| Proved of the table and trails | Only tested |
+|-|-|
+| A car's extra laps account for all that it drives on the ring beyond the shortest way. However long it circles, its trail stores at most 72 cells. | |
+| Each second adds every new lap, arrival, departure and standing car to the driver's road, their nerve and All, and to no other row. | That a car counts as standing just when it didn't move, and that the counts are kept from one second to the next. |
+| Delay per car is shared among the cars that were here at the last change and those that came since. Laps per 100 are shared among those that left. Both are rounded to the nearest. | That each car that was already here goes in its own rows, with what it had lost. |
+| A change or a rerun starts the counts afresh. The old counts become "was" if they covered two minutes or more. Each row is given its own drivers' counts, for now and for "was". | Timing those two minutes. |
+| The driver who's worst off has the most extra laps, and of those the most delay. | That they're picked from all the cars on the map, and that the trail keeps up. |
 
-The proofs say nothing of a run that crashes. Indexes, sums and the range of a typed flow are checked
-at run time.
+| Proved of comparing | Only tested |
+|-|-|
+| A new layout gets the first free letter, and is refused only if four others are kept. None has two letters, and keeping or forgetting one leaves the rest alone. | |
+| While any layout is kept, one is the baseline. If that's forgotten, the earliest letter takes over. | |
+| Keeping, comparing and forgetting leave the live run as it was. Putting a different layout on the junction is one change. | That the traffic waits while the page is open. |
+| A layout has no figures until all ten hours are done. Each hour uses that layout, its own seed, and the flows from when the page opened. | That each is a full hour, with the figures that you'd get by watching a rerun. |
+| A delay or lap figure comes from its row's counts in all ten hours, added together. | The longest queues. |
+| A figure is marked better just when it's lower both overall and in at least nine hours, seed by seed. Worse is the same, for higher. | That it's the baseline's figure that it's judged against. |
+
+The compiler also checks that no code moves a car except the step that these proofs cover.
 
 ## What's only tested
 An observer watches the cars while arrows, bypasses, signals, flows and whole layouts are changed at
 random, and exits are blocked. It checks that everyone gets out in the end and that the ring never
 stops. It keeps its own counts of each driver's delay, each queue, and each row's figures for now and
 for "was", and they have to agree. Each row's delay has to be the mean of its drivers'. Other tests
-cover the rest of the right-hand column, and the rate of arrivals, the mix of nerves and the graphs.
+cover the screen, the keys and the rest of the right-hand columns, as well as the rate of arrivals,
+the mix of nerves and the graphs.
 
 A compared hour is checked against watching a rerun, for random seeds, layouts and flows. Tests also
 check that the page fits 80×24, and that Esc and `q` don't wait for its figures.
