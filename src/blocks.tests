@@ -1,19 +1,6 @@
 // These drive the whole interface. The cases are those of the ticket that asked for `e`.
-import ./desks { Desk, down, figures, left, right, up }
+import ./desks { Desk, desk_after, down, figures, left, right, up }
 import ./roads { Place, Road }
-
-// It's paused at 0:00:00.
-fn desk_after(keys: Str) -> Desk {
-  var desk = Desk()
-  _ = desk.press(" n{keys}")
-  desk
-}
-
-// Returns the screen after that many simulated seconds.
-fn run(edit desk: Desk, seconds: Size) -> Text {
-  desk.app.study.run(seconds)
-  desk.press("")
-}
 
 // The seconds on each sign, from the top of the screen down: north, west, east and south.
 fn signs(screen: Str) -> List<Int> {
@@ -33,7 +20,7 @@ test "e blocks the picked exit for a minute, and those who stand there count for
   var desk = desk_after(right)
   var screen = desk.press("e")
   expect signs(screen) == [60] and not screen.contains("▲")
-  expect signs(run(edit desk, 59)) == [1]
+  expect signs(desk.run(59)) == [1]
 
   screen = desk.press(".")
   expect screen.contains("paused  0:01:00") and not screen.contains("⊘")
@@ -47,11 +34,11 @@ test "e blocks the picked exit for a minute, and those who stand there count for
 
 test "the exit clears from the 61st second, and it's the west that has paid" {
   var desk = desk_after("{right}e"), unblocked = desk_after("")
-  expect figures(run(edit desk, 61), "All")[0] == "14" and on_exit(desk, :east).size == 3
-  _ = run(edit desk, 3)
+  expect figures(desk.run(61), "All")[0] == "14" and on_exit(desk, :east).size == 3
+  _ = desk.run(3)
   expect on_exit(desk, :east).is_empty()
 
-  for (screen, delay) in [(run(edit desk, 236), "10"), (run(edit unblocked, 300), "6")] {
+  for (screen, delay) in [(desk.run(236), "10"), (unblocked.run(300), "6")] {
     expect screen.contains("paused  0:05:00") and figures(screen, "West")[..2] == ["18", delay]
     expect figures(screen, "All")[..4] == ["139", "11", "-", "12"]
   }
@@ -59,8 +46,7 @@ test "the exit clears from the 61st second, and it's the west that has paid" {
 
 test "the bypass that leads to a blocked road is held too" {
   var desk = desk_after("{down}b{right}e")
-  expect figures(run(edit desk, 60), "All")[0] == "13"
-    and desk.app.study.junction.queue(:south) == 2
+  expect figures(desk.run(60), "All")[0] == "13" and desk.app.study.junction.queue(:south) == 2
   expect on_bypasses(desk) == [:bypass(:south, 8)] and on_exit(desk, :east) == [2, 3, 4]
 
   expect figures(desk.press("."), "All")[0] == "15"
@@ -69,11 +55,11 @@ test "the bypass that leads to a blocked road is held too" {
 
 test "another e sets a block back to 60 seconds, and the table keeps counting" {
   var desk = desk_after("")
-  _ = run(edit desk, 600)
+  _ = desk.run(600)
   _ = desk.press("{right}e")
-  expect signs(run(edit desk, 20)) == [40] and signs(desk.press("e")) == [60]
+  expect signs(desk.run(20)) == [40] and signs(desk.press("e")) == [60]
 
-  screen = run(edit desk, 60)
+  screen = desk.run(60)
   expect screen.contains("paused  0:11:20") and on_exit(desk, :east) == [2, 3, 4]
   expect figures(screen, "All") == ["340", "14", "-", "35", "10", "-"]
 
@@ -85,29 +71,29 @@ test "another e sets a block back to 60 seconds, and the table keeps counting" {
 test "each exit has its own minute" {
   var desk = desk_after("{right}e.....")
   expect signs(desk.press("{left}e")) == [60, 55]
-  expect figures(run(edit desk, 60), "All")[..2] == ["14", "6"]
+  expect figures(desk.run(60), "All")[..2] == ["14", "6"]
   expect on_exit(desk, :east).is_empty() and on_exit(desk, :west) == [1, 2, 3, 4]
   expect figures(desk.press("."), "All")[0] == "15"
 }
 
 test "n clears every block" {
   var desk = desk_after(each("{right}e", "{up}e{right}e{down}e{left}e")), unblocked = desk_after("")
-  _ = run(edit desk, 30)
+  _ = desk.run(30)
   expect not desk.press("n{down}").contains("⊘")
-  screen = run(edit desk, 60)
-  expect figures(screen, "All")[..2] == ["15", "1"] and screen == run(edit unblocked, 60)
+  screen = desk.run(60)
+  expect figures(screen, "All")[..2] == ["15", "1"] and screen == unblocked.run(60)
 }
 
 test "a block isn't kept or compared, and outlasts putting a layout on" {
   var desk = desk_after("k{up}b{right}e")
-  _ = run(edit desk, 30)
+  _ = desk.run(30)
   _ = desk.press("c")
   page = desk.wait(1s)
   expect page.contains("All    │   36    13") and desk.press("e") == page
 
   expect signs(desk.press("\r")) == [30] and not desk.app.study.junction.entrance(:north).has_bypass
   expect desk.press("k").contains("Already kept as layout A.")
-  expect figures(run(edit desk, 30), "West")[0] == "1" and on_exit(desk, :east).size == 4
+  expect figures(desk.run(30), "West")[0] == "1" and on_exit(desk, :east).size == 4
   expect figures(desk.press("."), "West")[0] == "2" and on_exit(desk, :east).size == 3
 }
 

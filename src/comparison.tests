@@ -1,14 +1,7 @@
 // These drive the whole interface. The cases are those of the ticket that asked for this page.
 import extra/tui
-import ./desks { Desk, down, figures, keep_the_four, left, right, up }
+import ./desks { Desk, desk_after, down, figures, keep_the_four, left, right, up }
 import ./trails { Followed }
-
-// It's paused at 0:00:00.
-fn desk_after(keys: Str, seed: Int = 1) -> Desk {
-  var desk = Desk(seed: seed)
-  _ = desk.press(" n{keys}")
-  desk
-}
 
 // Returns the screen once any figures that these keys call for have been worked out.
 fn settle(edit desk: Desk, keys: Str) -> Text {

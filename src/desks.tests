@@ -2,6 +2,7 @@
 import extra/term_ui as ui
 import extra/tui
 import ./app { App }
+import ./roads { Road, Turn }
 import ./view
 
 pub const up = "\x1b[A"
@@ -20,6 +21,13 @@ pub fn Desk.new(columns: Int = 80, rows: Int = 24, seed: Int = 1) -> Desk {
   desk
 }
 
+// It's paused at 0:00:00 when the keys are typed.
+pub fn desk_after(keys: Str, seed: Int = 1) -> Desk {
+  var desk = Desk(seed: seed)
+  _ = desk.press(" n{keys}")
+  desk
+}
+
 // Returns the text on the screen after these keys are typed.
 pub fn Desk.press(edit self, keys: Str) -> Text {
   @session.send_keys(keys)
@@ -30,6 +38,12 @@ pub fn Desk.frame(edit self) -> tui.Frame {
   @session.render((edit provider) => with ui.View = edit provider { view.show(edit @app) })
 }
 
+// Returns the screen after that many simulated seconds.
+pub fn Desk.run(edit self, seconds: Size) -> Text {
+  @app.study.run(seconds)
+  @press("")
+}
+
 pub fn Desk.wait(edit self, time: Duration) -> Text {
   for _ in 0..time.ms() / 50 {
     @session.advance(50ms)
@@ -37,6 +51,11 @@ pub fn Desk.wait(edit self, time: Duration) -> Text {
   }
 
   @press("")
+}
+
+// All twelve, in the order of the form's cells.
+pub fn Desk.flows(self) -> List<Int> {
+  Road.all.flat_map(from => Turn.all.map(turn => Int(@app.study.demand.flow(from, turn))))
 }
 
 // The numbers in one of the table's rows.

@@ -145,10 +145,6 @@ test "a long red light fills that road's graph, and the change is marked" {
   expect lines[10].char_list().find('▲') == 80 - 360 / 15
 }
 
-fn Desk.flows(self) -> List<Int> {
-  Road.all.flat_map(from => Turn.all.map(turn => Int(@app.study.demand.flow(from, turn))))
-}
-
 test "all twelve flows can be typed in a row, while the traffic runs" {
   var desk = Desk()
   _ = desk.press("{up}d0\r1\r2\r3\r4\r5\r6\r7\r8\r9\r0000010\r3600\r")
