@@ -1,5 +1,5 @@
 // These drive the whole interface.
-import ./desks { Desk, desk_after }
+import ./desks { Desk, desk_after, down, left, right, up }
 
 const tab = "\t"
 const shift_tab = "\x1b[Z"
@@ -30,4 +30,65 @@ test "Ctrl-H takes back a digit, and Delete and Ctrl-U take back all that's been
   expect desk.south_flows() == [155, 5, 40]
   _ = desk.press("150{ctrl_u}\r")
   expect desk.south_flows() == [155, 5, 40] and desk.picked_cell() == (:west, :left)
+}
+
+type Meaning = erase_digit | erase_all | move(Int)
+
+// Every key that edits a cell or leaves it, as a terminal sends it.
+const editing_keys: List<(Text, Meaning)> = [
+  ("\x7f", :erase_digit),
+  (ctrl_h, :erase_digit),
+  (delete, :erase_all),
+  (ctrl_u, :erase_all),
+  ("\r", :move(1)),
+  (tab, :move(1)),
+  (right, :move(1)),
+  (shift_tab, :move(-1)),
+  (left, :move(-1)),
+  (down, :move(3)),
+  (up, :move(-3)),
+]
+
+// A number, or none, and then one of those keys.
+type Entry { number: Number?, key: u8 }
+type Number = Int where 0 <= it <= 4000
+
+// What the student means by her keys. She starts on the south's left turn.
+type Intention { flows: List<Int>, cell: Int = 6, number: Int? = none }
+
+fn Intention.type_digit(edit self, digit: Int) {
+  so_far = @number else 0
+  if so_far < 10_000 { @number = 10 * so_far + digit }  // A cell has room for five digits.
+}
+
+fn Intention.press(edit self, meaning: Meaning) {
+  number = @number.take()
+  match meaning {
+    :erase_digit => if number is some(long) and long >= 10 { @number = long / 10 }
+    :erase_all => {}
+    :move(cells) => {
+      if number is some(flow) {
+        if flow > 3600 { return }
+        @flows[@cell] = flow
+      }
+
+      @cell = (@cell + cells).floor_mod(12)
+    }
+  }
+}
+
+test "however she types, corrects and moves, the flows are those that she meant" (
+  entries: [Entry; 12],
+) {
+  var desk = desk_after("d"), meant = Intention { flows: desk.flows() }
+  for entry in entries {
+    digits = entry.number.map(number => "{number}") else ""
+    (key, meaning) = editing_keys[entry.key % editing_keys.size]
+    for digit in digits.bytes { meant.type_digit(digit - '0') }
+    meant.press(meaning)
+
+    _ = desk.press(digits + key)
+    expect desk.flows() == meant.flows
+    expect desk.picked_cell() == (Road.all[meant.cell / 3], Turn.all[meant.cell % 3])
+  }
 }
