@@ -53,7 +53,7 @@
 - A block isn't a change, or part of a layout. It outlasts any change, and only `n` ends it early.
 - A block's sign hides no car, lamp or count. In the footer, a trail covers `e` along with `t` and `w`.
 - A flow is 0 to 3,600 cars an hour, which is a car every second. More is refused, and so is anything
-  but digits. Pasted text is ignored.
+  but digits. Pasted text is ignored, and so is what's typed once a cell holds five characters.
 - In the form, `d`, `q` and `?` always work, and Space and `n` do until a flow has been begun.
 - Cars arrive at random. Who comes between two roads in a given second depends only on the seed and
   on that pair's flow at the time. A rerun has the present flows from its start.

@@ -30,6 +30,10 @@ change, by the road that drivers came from and by nerve: the cars that got out, 
 car, and the extra laps, in all and for every 100 cars that got out. A driver who was already here
 brings along the seconds that they had lost. "was" is the same figure before the change.
 
+**Entering flows.** Type a number in the form's picked cell. Enter, Tab or → sets it and moves on,
+and Shift-Tab or ← sets it and moves back. Backspace or Ctrl-H takes back a digit. Delete or Ctrl-U
+clears what you've typed, and leaves that flow as it was.
+
 **Blocking an exit.** A bus stops, or a class crosses the road. After `e`, no car leaves by the picked
 road for a minute, from its exit or from the bypass that leads there, and a sign such as ⊘42 shows the
 seconds that are left. Another `e` sets it back to 60. The wait counts in each driver's own rows, and

@@ -15,11 +15,18 @@ pub fn Form.new(from: Road) -> Form { Form { from } }
 // Returns whether the form stays open.
 pub fn Form.handle_keys(edit self, edit experiment: Study) -> Bool {
   ui.on_event(event => event is :key(:char(key), :plain) and @type_key(key))
-  if ui.is_pressed(:backspace) { _ = @typed.pop() }
+
+  // Some terminals send Backspace as Ctrl-H.
+  if ui.is_pressed(:backspace) or ui.is_pressed(:char('h'), mods: :ctrl) { _ = @typed.pop() }
+  if ui.is_pressed(:delete) or ui.is_pressed(:char('u'), mods: :ctrl) { @typed.clear() }
+
   if ui.is_pressed(:up) { @move(-Turn.all.size, edit experiment) }
   if ui.is_pressed(:down) { @move(Turn.all.size, edit experiment) }
-  if ui.is_pressed(:left) { @move(-1, edit experiment) }
-  if ui.is_pressed(:right) or ui.is_pressed(:enter) { @move(1, edit experiment) }
+  if ui.is_pressed(:left) or ui.is_pressed(:tab, mods: :shift) { @move(-1, edit experiment) }
+  if ui.is_pressed(:right) or ui.is_pressed(:tab) or ui.is_pressed(:enter) {
+    @move(1, edit experiment)
+  }
+
   if ui.is_pressed(:char('d')) and @submit(edit experiment) { return false }
   not ui.is_pressed(:escape)
 }
