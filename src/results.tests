@@ -1,0 +1,61 @@
+// These drive the whole interface.
+import extra/tui { Color }
+import ./desks { Desk, desk_after, figures, right }
+
+const titles = ["North", "East", "South", "West", "Bold", "Steady", "Timid", "All"]
+
+// The colors of the six figures in one of the table's rows, which end at the screen's right edge.
+fn Desk.colors(edit self, title: Str) -> List<Color> {
+  index = titles.find(title) else panic("there's no row for {title}")
+  cells =
+    @frame().runs()[13 + index].flat_map(run => run.text.char_list().map(_ => run.style.color))
+  List.filled_by(6, figure => cells[79 - number_width * (5 - figure)])
+}
+
+fn Desk.has_no_colors(edit self) -> Bool {
+  for title in titles {
+    if @colors(title) != List.filled(6, Color.usual) { return false }
+  }
+
+  true
+}
+
+// A row's delay, what it was, and its color.
+fn Desk.delay(edit self, title: Str) -> (Text, Text, Color) {
+  row = figures(@press(""), title)
+  (row[1], row[2], @colors(title)[1])
+}
+
+// The east gets a second left arrow at 1:00:00, which relieves it.
+fn desk_after_helping_the_east() -> Desk {
+  var desk = desk_after("")
+  _ = desk.run(3600)
+  _ = desk.press("{right}l")
+  desk
+}
+
+test "no figure has a color for two minutes after a change" {
+  var desk = desk_after_helping_the_east()
+  expect desk.delay("East") == ("190", "131", :usual)
+  expect desk.delay("North") == ("13", "42", :usual)
+  expect desk.has_no_colors()
+  _ = desk.run(119)
+  expect desk.has_no_colors()
+}
+
+test "after two minutes, a delay is red only for what has been lost since the change" {
+  var desk = desk_after_helping_the_east()
+  screen = desk.run(120)
+  expect screen.contains("paused  1:02:00") and desk.delay("North") == ("30", "42", :green)
+  expect desk.delay("South") == ("25", "17", :red)
+  expect figures(screen, "South")[4] == "120" and desk.colors("South")[4] == :red
+  expect desk.delay("East") == ("201", "131", :usual)
+  expect desk.delay("West") == ("20", "14", :usual)
+  expect desk.delay("All") == ("137", "61", :usual)
+
+  expect desk.run(180).contains("paused  1:05:00")
+  expect desk.delay("East") == ("171", "131", :usual) and desk.delay("South") == ("89", "17", :red)
+
+  expect desk.run(900).contains("paused  1:20:00")
+  expect desk.delay("East") == ("93", "131", :green) and desk.delay("North") == ("155", "42", :red)
+}
