@@ -5,7 +5,7 @@ import ./drivers { Group, Nerve }
 import ./palette
 import ./roads { Road }
 import ./study { Study }
-import ./tally { Counts, Tally }
+import ./tally { Carried, Counts, Tally }
 import ./wording
 
 pub const name_width = 7
@@ -16,8 +16,9 @@ pub const groups: List<Group> =
 
 pub fn show(experiment: Study) {
   // Each row is drawn from its own drivers' counts, both now and before the change.
-  claim before row(group, now, was) {
-    now == experiment.current.tally.of_group(group)
+  claim before row(group, now, was, seconds) {
+    seconds == experiment.current.seconds
+      and now == experiment.current.tally.of_group(group)
       and was
         == if experiment.previous is some(period) {
           period.tally.of_group(group)
@@ -32,7 +33,7 @@ pub fn show(experiment: Study) {
   ui.label("{period.pad_end(14)}delay, s     extra laps", style: palette.heading)
   ui.label("        cars /car  was  all /100  was", style: palette.muted)
   for group in groups {
-    row(group, current.of_group(group), previous.of_group(group))
+    row(group, current.of_group(group), previous.of_group(group), experiment.current.seconds)
   }
 }
 
@@ -46,15 +47,60 @@ pub fn row_name(group: Group) -> Run {
   Run { text: name.pad_end(name_width), style }
 }
 
-fn row(group: Group, now: Counts, before: Counts) {
+// `seconds` is the time since the last change or rerun.
+fn row(group: Group, now: Counts, before: Counts, seconds: Size) {
+  colors = row_colors(now, before, seconds)
   start: List<Run> = [row_name(group), number(now.departures)]
-  delay = compared(now.delay_per_car(), before.delay_per_car())
-  lap_rate = compared(now.laps_per_hundred(), before.laps_per_hundred())
+  delay = compared(now.delay_per_car(), before.delay_per_car(), colors.delay)
+  lap_rate = compared(now.laps_per_hundred(), before.laps_per_hundred(), colors.lap_rate)
   ui.styled_text(start + delay + [number(now.extra_laps)] + lap_rate, wraps: false)
 }
 
-fn compared(now: Int?, before: Int?) -> List<Run> {
-  [number(now, Style { color: verdict(now, before) }), number(before, palette.muted)]
+fn compared(now: Int?, before: Int?, color: tui.Color) -> List<Run> {
+  [number(now, Style { color }), number(before, palette.muted)]
+}
+
+data RowColors { delay: tui.Color, lap_rate: tui.Color }
+
+fn row_colors(now: Counts, before: Counts, seconds: Size) -> RowColors {
+  // Nothing has a color for two minutes. Then a figure is green or red just when it stands out from
+  // what it was, though a delay has to be red without the time that was lost before the change.
+  spec is_time = seconds >= 120
+  spec afresh = Counts { ..now, carried_over: Carried { cars: now.carried_over.cars, delay: 0 } }
+  claim (result.delay is :green)
+    == (is_time and stands_out(now.delay_per_car(), before.delay_per_car(), -1))
+  claim (result.delay is :red)
+    == (is_time and stands_out(afresh.delay_per_car(), before.delay_per_car(), 1))
+  claim (result.lap_rate is :green)
+    == (is_time and stands_out(now.laps_per_hundred(), before.laps_per_hundred(), -1))
+  claim (result.lap_rate is :red)
+    == (is_time and stands_out(now.laps_per_hundred(), before.laps_per_hundred(), 1))
+
+  _ = seconds
+  RowColors {
+    delay: verdict(now.delay_per_car(), before.delay_per_car()),
+    lap_rate: verdict(now.laps_per_hundred(), before.laps_per_hundred()),
+  }
+}
+
+// By more than a fifth, and by more than 2. `direction` is 1 for higher, and -1 for lower.
+spec fn stands_out(now: Int?, before: Int?, direction: Int) -> Bool {
+  (some(value), some(earlier)) = (now, before) else return false
+  difference = direction * (value - earlier)
+  5 * difference > earlier and difference > 2
+}
+
+// However much time the cars had lost before a change, the same figures are red.
+pub proof fn earlier_delay_turns_nothing_red(
+  now: Counts,
+  before: Counts,
+  seconds: Size,
+  delay: Size,
+) {
+  spec other = Counts { ..now, carried_over: Carried { cars: now.carried_over.cars, delay } }
+  claim (row_colors(now, before, seconds).delay is :red)
+    == (row_colors(other, before, seconds).delay is :red)
+  claim row_colors(now, before, seconds).lap_rate == row_colors(other, before, seconds).lap_rate
 }
 
 // Small differences are mostly chance, so they get no color.

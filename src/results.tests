@@ -59,3 +59,19 @@ test "after two minutes, a delay is red only for what has been lost since the ch
   expect desk.run(900).contains("paused  1:20:00")
   expect desk.delay("East") == ("93", "131", :green) and desk.delay("North") == ("155", "42", :red)
 }
+
+test "the colors wait for two minutes after every kind of change, and after a rerun" {
+  var desk = desk_after("bkb")
+  _ = desk.run(3600)
+  _ = desk.press("s")
+  _ = desk.run(600)
+  expect not desk.has_no_colors()
+
+  _ = desk.press(each("l", "b", "s", "d9d", "c\r", "n"))
+  for _ in 0..120 {
+    expect desk.has_no_colors()
+    _ = desk.run(1)
+  }
+
+  expect not desk.has_no_colors()
+}
