@@ -21,6 +21,7 @@
    forgotten layout.
 10. No car leaves the map by a blocked road, and every block ends by itself.
 11. Blocking never alters which drivers come, and no figure of a run without `e` depends on it.
+12. Time that was lost before a change never turns a figure red.
 
 ## Other rules
 - Traffic drives on the right, so the ring turns anticlockwise.
@@ -63,7 +64,8 @@
   nothing over.
 - Typing the flow that's already set isn't a change, so the table keeps counting.
 - A period of under two simulated minutes doesn't replace the "was" figures.
-- A figure turns green or red when it differs from "was" by more than a fifth, and by more than 2.
+- To be green or red, a figure has to differ from "was" by more than a fifth, and by more than 2.
+  For red, so does the delay since the change, shared among the same cars and rounded the same way.
 - A column of a graph is the longest queue in 15 seconds.
 - The driver who's worst off has the most extra laps, and then the most delay, of those on the map.
 - On a terminal that's too small, the traffic and the keys carry on unseen.

@@ -30,6 +30,10 @@ change, by the road that drivers came from and by nerve: the cars that got out, 
 car, and the extra laps, in all and for every 100 cars that got out. A driver who was already here
 brings along the seconds that they had lost. "was" is the same figure before the change.
 
+From two simulated minutes after a change or a rerun, a figure that's clearly lower than "was" is
+green, and one that's clearly higher is red. But a delay is red only if it would also be red without
+the seconds that were lost before the change.
+
 **Entering flows.** Type a number in the form's picked cell. Enter, Tab or → sets it and moves on,
 and Shift-Tab or ← sets it and moves back. Backspace or Ctrl-H takes back a digit. Delete or Ctrl-U
 clears what you've typed, and leaves that flow as it was.
@@ -96,6 +100,7 @@ These hold for any flows, and any changes or blocks made while the traffic runs.
 | Each second adds every new lap, arrival, departure and standing car to the driver's road, their nerve and All, and to no other row. | That a car counts as standing just when it didn't move, and that the counts are kept from one second to the next. |
 | Delay per car is shared among the cars that were here at the last change and those that came since. Laps per 100 are shared among those that left. Both are rounded to the nearest. | That each car that was already here goes in its own rows, with what it had lost. |
 | A change or a rerun starts the counts afresh. The old counts become "was" if they covered two minutes or more. Each row is given its own drivers' counts, for now and for "was". | Timing those two minutes. |
+| No figure is green or red for two minutes after a change or a rerun. Then it's green or red just when it's lower or higher than "was" by more than a fifth and by more than 2, leaving out, for red, the time that was lost before the change. So that time never turns a figure red. | Timing those two minutes, and that each color goes on its own figure. |
 | The driver who's worst off has the most extra laps, and of those the most delay. | That they're picked from all the cars on the map, and that the trail keeps up. |
 
 | Proved of comparing | Only tested |

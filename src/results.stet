@@ -5,11 +5,14 @@ import ./drivers { Group, Nerve }
 import ./palette
 import ./roads { Road }
 import ./study { Study }
-import ./tally { Carried, Counts, Tally }
+import ./tally { Counts, Tally }
 import ./wording
 
 pub const name_width = 7
 pub const number_width = 5
+
+// Just after a change or a rerun, the figures say little about it.
+const seconds_without_color = 120
 
 pub const groups: List<Group> =
   Road.all.map(road => Group.from(road)) + Nerve.all.map(nerve => Group.nerve(nerve)) + [:everyone]
@@ -66,19 +69,28 @@ fn row_colors(now: Counts, before: Counts, seconds: Size) -> RowColors {
   // Nothing has a color for two minutes. Then a figure is green or red just when it stands out from
   // what it was, though a delay has to be red without the time that was lost before the change.
   spec is_time = seconds >= 120
-  spec afresh = Counts { ..now, carried_over: Carried { cars: now.carried_over.cars, delay: 0 } }
   claim (result.delay is :green)
     == (is_time and stands_out(now.delay_per_car(), before.delay_per_car(), -1))
   claim (result.delay is :red)
-    == (is_time and stands_out(afresh.delay_per_car(), before.delay_per_car(), 1))
+    == (is_time and stands_out(now.new_delay_per_car(), before.delay_per_car(), 1))
   claim (result.lap_rate is :green)
     == (is_time and stands_out(now.laps_per_hundred(), before.laps_per_hundred(), -1))
   claim (result.lap_rate is :red)
     == (is_time and stands_out(now.laps_per_hundred(), before.laps_per_hundred(), 1))
 
-  _ = seconds
+  // Time that was lost before a change never turns a delay red. What the cars have lost since is
+  // enough by itself to put them above what it was.
+  claim if result.delay is :red {
+    before.delay_per_car() is some(was)
+      and now.seconds_stopped + 24 * now.extra_laps > was * (now.carried_over.cars + now.arrivals)
+  }
+
+  if seconds < seconds_without_color { return RowColors { delay: :usual, lap_rate: :usual } }
+
+  delay = verdict(now.delay_per_car(), before.delay_per_car())
+  new_delay = verdict(now.new_delay_per_car(), before.delay_per_car())
   RowColors {
-    delay: verdict(now.delay_per_car(), before.delay_per_car()),
+    delay: if delay is :red and new_delay is not :red { :usual } else { delay },
     lap_rate: verdict(now.laps_per_hundred(), before.laps_per_hundred()),
   }
 }
@@ -88,19 +100,6 @@ spec fn stands_out(now: Int?, before: Int?, direction: Int) -> Bool {
   (some(value), some(earlier)) = (now, before) else return false
   difference = direction * (value - earlier)
   5 * difference > earlier and difference > 2
-}
-
-// However much time the cars had lost before a change, the same figures are red.
-pub proof fn earlier_delay_turns_nothing_red(
-  now: Counts,
-  before: Counts,
-  seconds: Size,
-  delay: Size,
-) {
-  spec other = Counts { ..now, carried_over: Carried { cars: now.carried_over.cars, delay } }
-  claim (row_colors(now, before, seconds).delay is :red)
-    == (row_colors(other, before, seconds).delay is :red)
-  claim row_colors(now, before, seconds).lap_rate == row_colors(other, before, seconds).lap_rate
 }
 
 // Small differences are mostly chance, so they get no color.

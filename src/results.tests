@@ -4,20 +4,20 @@ import ./desks { Desk, desk_after, figures, right }
 
 const titles = ["North", "East", "South", "West", "Bold", "Steady", "Timid", "All"]
 
-// The colors of the six figures in one of the table's rows, which end at the screen's right edge.
+// The colors of the six figures in each of the table's rows, which end at the screen's right edge.
+fn Desk.table_colors(edit self) -> List<List<Color>> {
+  @frame().runs()[13..21].map(runs => {
+    cells = runs.flat_map(run => run.text.char_list().map(_ => run.style.color))
+    List.filled_by(6, figure => cells[79 - number_width * (5 - figure)])
+  })
+}
+
 fn Desk.colors(edit self, title: Str) -> List<Color> {
-  index = titles.find(title) else panic("there's no row for {title}")
-  cells =
-    @frame().runs()[13 + index].flat_map(run => run.text.char_list().map(_ => run.style.color))
-  List.filled_by(6, figure => cells[79 - number_width * (5 - figure)])
+  @table_colors()[titles.find(title) else panic("there's no row for {title}")]
 }
 
 fn Desk.has_no_colors(edit self) -> Bool {
-  for title in titles {
-    if @colors(title) != List.filled(6, Color.usual) { return false }
-  }
-
-  true
+  @table_colors().all(row => row.all(color => color is :usual))
 }
 
 // A row's delay, what it was, and its color.
@@ -70,7 +70,7 @@ test "the colors wait for two minutes after every kind of change, and after a re
   _ = desk.press(each("l", "b", "s", "d9d", "c\r", "n"))
   for _ in 0..120 {
     expect desk.has_no_colors()
-    _ = desk.run(1)
+    desk.app.study.run(1)
   }
 
   expect not desk.has_no_colors()

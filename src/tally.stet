@@ -25,6 +25,17 @@ pub fn Counts.delay_per_car(self) -> Int? {
   share(@carried_over.delay + @delay(), @carried_over.cars + @arrivals)
 }
 
+// The same, without the seconds that were lost before counting began.
+pub fn Counts.new_delay_per_car(self) -> Int? {
+  claim is_nearest_share(
+    result,
+    @seconds_stopped + 24 * @extra_laps,
+    @carried_over.cars + @arrivals,
+  )
+
+  share(@delay(), @carried_over.cars + @arrivals)
+}
+
 pub fn Counts.laps_per_hundred(self) -> Int? {
   claim is_nearest_share(result, 100 * @extra_laps, @departures)
 
