@@ -1,5 +1,5 @@
 // These drive the whole interface.
-import ./desks { Desk, desk_after, down, left, right, up }
+import ./desks { Desk, desk_after, down, figures, left, right, up }
 
 const tab = "\t"
 const shift_tab = "\x1b[Z"
@@ -91,4 +91,17 @@ test "however she types, corrects and moves, the flows are those that she meant"
     expect desk.flows() == meant.flows
     expect desk.picked_cell() == (Road.all[meant.cell / 3], Turn.all[meant.cell % 3])
   }
+}
+
+test "half a minute between two flows doesn't lose what was" {
+  var desk = desk_after("")
+  _ = desk.run(3600)
+  _ = desk.press("d 200\r")
+  _ = desk.wait(30s)
+  screen = desk.press("150\r d")
+  expect ["North", "East", "South", "West", "All"].map(title => figures(screen, title)[2])
+    == ["42", "131", "17", "14", "61"]
+  expect screen.contains("paused  1:00:00")
+
+  expect desk.press("d \x1b").contains("5×  1:00:00") and desk.wait(1s).contains("5×  1:00:05")
 }
