@@ -105,3 +105,30 @@ test "half a minute between two flows doesn't lose what was" {
 
   expect desk.press("d \x1b").contains("5×  1:00:00") and desk.wait(1s).contains("5×  1:00:05")
 }
+
+// None of these closes the form, or leaves the help open.
+const keys_in_form: List<Text> = ["7", "200\r", "4000\r", tab, "\x7f", " ", "n", ".", "+", "??"]
+
+type Tenths = Int where 0 <= it <= 5
+type Hesitation { wait: Tenths, key: u8 }
+
+test "however long she takes over the form, her keys give the same flows, clock and table" (
+  tenths_before: Tenths,
+  steps: [Hesitation; 6],
+) {
+  // At the top speed, two simulated minutes take four tenths of a second.
+  var quick = Desk()
+  _ = quick.press(if tenths_before % 2 == 0 { "++++" } else { "" })
+  _ = quick.wait(100ms * tenths_before)
+  var slow = copy quick, keys = "d"
+  _ = slow.press("d")
+  for step in steps {
+    key = keys_in_form[step.key % keys_in_form.size]
+    keys.add(key)
+    _ = slow.wait(100ms * step.wait)
+    _ = slow.press(key)
+  }
+
+  expect slow.press("\x1b") == quick.press("{keys}\x1b") and slow.flows() == quick.flows()
+  expect slow.wait(100ms) == quick.wait(100ms)
+}
