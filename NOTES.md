@@ -22,6 +22,7 @@
 10. No car leaves the map by a blocked road, and every block ends by itself.
 11. Blocking never alters which drivers come, and no figure of a run without `e` depends on it.
 12. Time that was lost before a change never turns a figure red.
+13. However long the student takes over the form, her keys give the same flows, clock and table.
 
 ## Other rules
 - Traffic drives on the right, so the ring turns anticlockwise.
@@ -69,7 +70,7 @@
 - A column of a graph is the longest queue in 15 seconds.
 - The driver who's worst off has the most extra laps, and then the most delay, of those on the map.
 - On a terminal that's too small, the traffic and the keys carry on unseen.
-- The traffic waits while the help or the comparison is open. Nothing is saved on quitting.
+- The traffic waits while the help, the form or the comparison is open. Nothing is saved on quitting.
 - A layout is the arrows, bypasses and signals of all four entrances, without the flows. It's kept
   under the first free letter, A to D. One that's already kept is only named, and a fifth is refused.
 - What `k` says stays in the footer until the next key. It covers a line of keys, and never the trail.

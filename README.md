@@ -17,7 +17,7 @@ so a driver who finds no gap to move out goes once more around.
 | b | Adds or removes its bypass, for right turns |
 | s | Adds a signal, lengthens its red, or removes it |
 | e | Blocks that road's exit for 60 simulated seconds |
-| d | Opens the form for the cars an hour between each pair of roads |
+| d | Opens the form for the cars an hour between each pair of roads, while the traffic waits |
 | t, w, Esc | Trails a driver from that entrance, or the one who's worst off, or nobody |
 | Space, `.`, +, - | Pauses, runs one second, speeds up, slows down |
 | n | Empties the roads, clears any blocks, and reruns the same drivers with the present markings |
@@ -36,7 +36,8 @@ the seconds that were lost before the change.
 
 **Entering flows.** Type a number in the form's picked cell. Enter, Tab or → sets it and moves on,
 and Shift-Tab or ← sets it and moves back. Backspace or Ctrl-H takes back a digit. Delete or Ctrl-U
-clears what you've typed, and leaves that flow as it was.
+clears what you've typed, and leaves that flow as it was. The traffic waits while the form is open,
+and goes on when it closes, unless it's paused.
 
 **Blocking an exit.** A bus stops, or a class crosses the road. After `e`, no car leaves by the picked
 road for a minute, from its exit or from the bypass that leads there, and a sign such as ⊘42 shows the

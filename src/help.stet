@@ -13,7 +13,7 @@ const page = """
           green gives no priority, so a signal helps the other roads
   e       block its exit for 60 seconds (⊘); if it fills, drivers go round
   t w     trail a driver from it, or the one worst off; esc stops
-  d       enter the cars an hour between each pair of roads
+  d       enter the cars an hour between each pair of roads; traffic waits
   space   pause      .  run one second      + -  faster, slower
   n       empty the roads, and rerun the same drivers
   k       keep this layout (all arrows, bypasses and signals) as A to D

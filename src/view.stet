@@ -146,6 +146,6 @@ fn run_clock(edit app: App) {
     app.study.run(1)
   }
 
-  is_running = not app.is_paused and not app.shows_help
+  is_running = not app.is_paused and not app.shows_help and app.form is none
   if is_running and ui.every("beat", app.speed().beat) { app.study.run(app.speed().seconds) }
 }

@@ -145,12 +145,14 @@ test "a long red light fills that road's graph, and the change is marked" {
   expect lines[10].char_list().find('▲') == 80 - 360 / 15
 }
 
-test "all twelve flows can be typed in a row, while the traffic runs" {
+test "all twelve flows can be typed in a row, while the traffic waits" {
   var desk = Desk()
   _ = desk.press("{up}d0\r1\r2\r3\r4\r5\r6\r7\r8\r9\r0000010\r3600\r")
   expect desk.flows() == [0, 1, 2, 3, 4, 5, 6, 7, 8, 9, 10, 3600]
   screen = desk.wait(1s)
-  expect screen.contains("West     9 to N   10 to E 3600 to S") and screen.contains("0:00:05")
+  expect screen.contains("West     9 to N   10 to E 3600 to S") and screen.contains("0:00:00")
+  _ = desk.press("d")
+  expect desk.wait(1s).contains("0:00:05")
 }
 
 test "moving or finishing sets a flow, Backspace corrects it and Escape drops it" {
@@ -239,6 +241,7 @@ test "the help fits the smallest screen, and the traffic waits for it" {
   screen = desk.wait(1s)
   expect screen.contains("from before the change.") and not screen.contains("…")
   expect screen.contains("green gives no priority, so a signal helps the other roads")
+  expect screen.contains("between each pair of roads; traffic waits")
   expect not desk.press(each("?", "\x1b")).contains("Help") and desk.app.study.junction.now == 0
 }
 
