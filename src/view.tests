@@ -1,6 +1,6 @@
 import extra/tui
 import ./cars { Car }
-import ./desks { Desk, down, figures, keep_the_four, left, right, up }
+import ./desks { Desk, desk_after, down, figures, keep_the_four, left, right, up }
 import ./drivers { Nerve }
 import ./roads { Road, Turn }
 
@@ -233,6 +233,14 @@ test "a trail stays on the map after its driver has gone, until it's put away" {
   screen = desk.press("")
   expect screen.contains("lost, gone") and screen.count("◆") >= 5
   expect not desk.press(each("\x1b", "n")).contains("◆")
+}
+
+test "a trail along a bypass that's been removed doesn't hide the count beyond the map" {
+  (road_key, driver, count) = each((down, "#2 S→E", "+100"), (up, "#4 N→W", "+92"))
+  var desk = desk_after("{road_key}bd{right}{right}3600\rd..tb")
+  screen = desk.run(120)
+  expect screen.contains(driver) and screen.count("◆") >= 8
+  expect screen.contains(count)
 }
 
 test "the help fits the smallest screen, and the traffic waits for it" {
