@@ -151,3 +151,55 @@ test "a block's sign is beside its own exit, and covers nothing on a crowded map
 
   expect sign == "⊘60"
 }
+
+// Between them, these cars have been on every cell that a driver from this road can reach.
+fn finished_trips(from: Road) -> List<Car> {
+  turning_right = Driver { ..driver(from, :right), number: 2 }
+  var trips = Lane.all.map(lane => Car(turning_right, :approach(from, lane, 0), 0))
+  for edit car in trips {
+    drive(edit car, 9)
+    if car.cell_past_exit() is some(past) { car.move_to(past) } else { drive(edit car, 1) }
+    drive(edit car, 23)
+    if car.wanted_cell() is some(outer) { car.move_to(outer) }
+  }
+
+  trips.push(Car(turning_right, :bypass(from, 0), 0))
+  for edit car in trips {
+    while not car.is_at_edge() { drive(edit car, 1) }
+  }
+
+  trips
+}
+
+// Each character of a count, a lamp or a block's sign, with its row, column and style.
+fn readings(site: Junction, size: (Int, Int), followed: Car?) -> List<(Int, Int, Char, Style)> {
+  var frame = Frame(size), found = List<(Int, Int, Char, Style)>()
+  draw(edit frame, site, :south, followed)
+  for row, runs in frame.runs() {
+    for column, (mark, style) in runs.flat_map(
+      run => run.text.char_list().map(mark => (mark, run.style))
+    ) {
+      if mark is '0'..='9' | '+' | 'k' | '●' | '○' | '⊘' { found.push((row, column, mark, style)) }
+    }
+  }
+
+  found
+}
+
+test "no trail hides any part of a count, a lamp or a block's sign, at any scale" {
+  (rows, has_bypasses) = (each(plan.least_rows, 22, 32, 42, 53, 63), each(false, true))
+  (waiting, count) = each((1, "+1"), (92, "+92"), (100, "+100"), (1000, "+1000"), (10_000, "+10k"))
+  var site = Junction()
+  for road in Road.all {
+    if has_bypasses { site.entrance(road).toggle_bypass() }
+    site.entrance(road).next_signal()
+    site.block_exit(road)
+  }
+
+  run(edit site, 1, Road.all.flat_map(road => List.filled(waiting + 1, driver(road, :right))))
+  size = (plan.columns_used(2 * rows, rows), rows)
+  bare = readings(site, size, none)
+  text = bare.map(reading => "{reading.2}").join("")
+  expect [count, "●", "⊘59"].map(part => text.count(part)) == [4, 4, 4]
+  for car in Road.all.flat_map(finished_trips) { expect readings(site, size, car) == bare }
+}
