@@ -69,6 +69,7 @@
   For red, so does the delay since the change, shared among the same cars and rounded the same way.
 - A column of a graph is the longest queue in 15 seconds.
 - The driver who's worst off has the most extra laps, and then the most delay, of those on the map.
+- A trail never hides any part of a count, a lamp or a block's sign. They're drawn over it.
 - On a terminal that's too small, the traffic and the keys carry on unseen.
 - The traffic waits while the help, the form or the comparison is open. Nothing is saved on quitting.
 - A layout is the arrows, bypasses and signals of all four entrances, without the flows. It's kept

@@ -18,9 +18,16 @@ table pointing_to(road: Road) -> Str {
 pub fn draw(edit frame: Frame, site: Junction, selected: Road, followed: Car?) {
   draw_asphalt(edit frame, site, selected)
   for road in Road.all { draw_markings(edit frame, site, road, selected) }
-  for road in Road.all { draw_block(edit frame, road, site.seconds_blocked(road)) }
   draw_legend(edit frame)
   if followed is some(car) { draw_trail(edit frame, car, selected) }
+
+  // These come after the trail, so that it can't hide any part of them.
+  for road in Road.all {
+    draw_lamp(edit frame, site, road)
+    draw_backlog(edit frame, site, road)
+    draw_block(edit frame, road, site.seconds_blocked(road))
+  }
+
   for car in site.traffic.cars { draw_car(edit frame, car, followed?.driver == car.driver) }
 }
 
@@ -67,8 +74,8 @@ fn draw_asphalt(edit frame: Frame, site: Junction, selected: Road) {
   }
 }
 
-// Each arrow points the way that its road lies on the map. The road's letter and its signal stand
-// between its entrance and its exit.
+// Each arrow points the way that its road lies on the map. The road's letter stands between its
+// entrance and its exit.
 fn draw_markings(edit frame: Frame, site: Junction, road: Road, selected: Road) {
   entrance = site.entrance(road)
   painted = Style { color: palette.paint, background: entrance_color(road, selected), bold: true }
@@ -85,17 +92,22 @@ fn draw_markings(edit frame: Frame, site: Junction, road: Road, selected: Road) 
 
   sign = Style { bold: true, reverse: road == selected }
   put(edit frame, plan.on_road(road, 0.0, 9.0), road.letter, sign)
-  if entrance.has_signal() {
-    (lamp, color) = if site.is_red(road) { ("●", Color.red) } else { ("○", Color.green) }
-    put(edit frame, plan.on_road(road, 0.0, 7.0), lamp, Style { color, bold: true })
-  }
+}
 
-  if site.backlog(road) > 0 {
-    count = "+{wording.compact(site.backlog(road))}"
-    shift = if road is :north | :east { 2 - count.size } else { 0 }
-    beside = if shows_bypass(site, road) { 5.6 } else { 3.4 }
-    put(edit frame, plan.on_road(road, beside, 10.0), count, palette.heading, shift)
-  }
+fn draw_lamp(edit frame: Frame, site: Junction, road: Road) {
+  if not site.entrance(road).has_signal() { return }
+
+  (lamp, color) = if site.is_red(road) { ("●", Color.red) } else { ("○", Color.green) }
+  put(edit frame, plan.on_road(road, 0.0, 7.0), lamp, Style { color, bold: true })
+}
+
+fn draw_backlog(edit frame: Frame, site: Junction, road: Road) {
+  if site.backlog(road) == 0 { return }
+
+  count = "+{wording.compact(site.backlog(road))}"
+  shift = if road is :north | :east { 2 - count.size } else { 0 }
+  beside = if shows_bypass(site, road) { 5.6 } else { 3.4 }
+  put(edit frame, plan.on_road(road, beside, 10.0), count, palette.heading, shift)
 }
 
 // The sign stands between the exit and the bypass, where the smallest map has just four columns.
