@@ -243,6 +243,28 @@ test "a trail along a bypass that's been removed doesn't hide the count beyond t
   expect screen.contains(count)
 }
 
+fn Desk.trail_after(edit self, seconds: Size) -> Text { @run(seconds).lines()[21] }
+
+test "a driver who's alone, and turns right from the inner lane, isn't kept from their exit" {
+  var desk = desk_after("d0\r0\r60\r" + "0\r".repeat(9) + "d{down}r")
+  _ = desk.run(35)
+  _ = desk.press("t")
+  expect desk.trail_after(5)
+    == "#1 S→E bold, needs a 1s gap: 0 extra laps, 0s lost, on the inner lane"
+  expect desk.trail_after(1).ends_with("on the outer lane")
+}
+
+test "a driver can't get across from their first try to their last" {
+  var desk = desk_after("r")
+  _ = desk.run(216)
+  line = desk.press("tttttt").lines()[21]
+  expect line.starts_with("#105 S→E") and line.ends_with("giving way")
+  expect desk.trail_after(1).ends_with("on the inner lane")
+  for _ in 0..4 { expect desk.trail_after(1).ends_with("can't get across") }
+  last = desk.trail_after(1)
+  expect last.contains(" 1 extra lap,") and last.ends_with("on the inner lane")
+}
+
 test "the help fits the smallest screen, and the traffic waits for it" {
   var desk = Desk()
   _ = desk.press("?")
