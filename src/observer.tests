@@ -7,6 +7,7 @@ import ./junction { Junction }
 import ./roads { Lane, Place, Road, Turn }
 import ./study { Change, Period, Study }
 import ./tally { Carried, Counts }
+import ./trails { Followed }
 
 // `place` is none while the car is beyond the map.
 type Record { driver: Driver, place: Place? = none, stood: Size = 0, laps: Size = 0 }
@@ -118,6 +119,7 @@ fn Observer.watch_second(edit self, edit experiment: Study) {
         is_red = @now % 30 < 5 * (@signal_presses[Int(driver.from)] % 5)
         check_move(site, occupied, place, car, is_red)
         check_way_out(site, place, car, blocked.has(driver.to()))
+        check_trail_line(site, occupied, place, car)
       }
 
       record.see(car.place, edit @sheet)
@@ -199,6 +201,23 @@ fn check_way_out(site: Junction, before: Place, car: Car, is_blocked: Bool) {
   }
 
   expect is_blocked and queue[..cells_ahead].all(place => not site.traffic.is_free(place))
+}
+
+// A driver can't get across just when they've driven along the inner lane towards their own exit,
+// with no other exit first, and are still on it. Then some car has to be in their way.
+fn check_trail_line(site: Junction, occupied: Set<Place>, before: Place, car: Car) {
+  :ring(lane, cell) = car.place else return
+  (to, gap) = (car.driver.to(), car.driver.gap)
+  has_tried = before is :ring(:inner, _) and (to.exit_cell - cell).floor_mod(24) < 6
+  is_kept_in = has_tried and lane is :inner
+  line = Followed { car }.describe(site)
+  expect line.ends_with(if is_kept_in { "can't get across" } else { "on the {lane.name} lane" })
+
+  if is_kept_in {
+    alongside = List.filled_by(gap + 2, back => Place.ring(:outer, (cell + 1 - back).floor_mod(24)))
+    expect alongside.any(place => occupied.has(place))
+      or (cell == to.exit_cell and occupied.has(:exit(to, 0)))
+  }
 }
 
 fn exit_from_edge(road: Road) -> List<Place> {
