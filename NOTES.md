@@ -40,6 +40,8 @@
 - Within a second, drivers take turns: lane changes come before entries, and the car that came onto
   the map first goes first. So any driver may pull in close behind one who has just moved.
 - A driver on the inner lane tries to move out only after the exit before their own, on every lap.
+- A trail says "can't get across" just when its driver tried to move out in the latest second, and
+  couldn't. Nobody tries in the second that they enter.
 - Where both lanes have their arrow, a driver takes the one with fewer cars. A timid one counts the
   inner lane as two cars longer. In a tie, only a left turn takes the inner lane.
 - Every turn always has an arrow in some lane. A car keeps its lane or bypass once it's in it.

@@ -118,7 +118,8 @@ The compiler also checks that no code moves a car except the step that these pro
 ## What's only tested
 An observer watches the cars while arrows, bypasses, signals, flows and whole layouts are changed at
 random, and exits are blocked. It checks that everyone gets out in the end and that the ring never
-stops. It keeps its own counts of each driver's delay, each queue, and each row's figures for now and
+stops, and that a trail says "can't get across" just of a driver who tried and had a car in their
+way. It keeps its own counts of each driver's delay, each queue, and each row's figures for now and
 for "was", and they have to agree. Each row's delay has to be the mean of its drivers'. Other tests
 cover the screen, the keys and the rest of the right-hand columns, as well as the rate of arrivals,
 the mix of nerves and the graphs.

@@ -56,7 +56,8 @@ fn Followed.activity(self, site: Junction) -> Text {
       "giving way"
     }
     :approach(_, _, _) => if @car.is_stopped { "queuing" } else { "approaching" }
-    :ring(_, _) if wants_gap => "can't get across"
+    // Lane changes come before entries, so a driver who has only just entered hasn't tried yet.
+    :ring(_, _) if wants_gap and @car.ring_distance > 0 => "can't get across"
     :ring(lane, _) => "on the {lane.name} lane"
     :bypass(_, _) | :exit(_, _) if @car.is_stopped => "waiting to leave"
     :bypass(_, _) => "on the bypass"
