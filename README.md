@@ -89,7 +89,8 @@ These hold for any flows, and any changes or blocks made while the traffic runs.
 | A driver stays on the map, or in the queue beyond it, until they leave by their exit or you rerun. No change moves a car or takes one away. | That a queued car moves onto the map. |
 | A car comes onto the map in a lane that has the arrow for its turn. It takes the bypass just when that's open and it's turning right. | The choice between two lanes that both have the arrow. |
 | Nobody enters on red. A light is red just for the first 5, 10, 15 or 20 seconds of every 30, as it's set. A road without a signal is never held at red. | |
-| No car leaves the map by a blocked road, from its exit or a bypass. A car at the edge of any other road does leave. | That cars close up behind the first and move off together, and that a driver is only turned away from a full exit. |
+| No car leaves the map by a blocked road, from its exit or a bypass. A car at the edge of any other road does leave. | That cars close up behind the first and move off together. |
+| A driver on the outer lane passes their exit only when its first cell is taken. | That they're only turned away from a full exit. |
 | A block starts at 60 seconds, and loses one in each second. No change alters it, and a rerun clears it. | |
 | Starting a block alters nothing else: no other block, car, layout, table, graph or driver still to come. | That the same drivers keep coming while it lasts. That a run without `e` has the figures that it had before there were blocks. |
 | A change alters the arrow, bypass, signal or flow that it names, and no other. A whole layout is put on just as it is, and leaves the flows alone. | That changing the layout doesn't alter who comes. |

@@ -34,6 +34,14 @@ spec fn meets_requirement(all: [Car], car: Car, target: Place) -> Bool {
   }
 }
 
+// Level with their exit, a driver on the outer lane turns off, unless a car is on its first cell.
+spec fn takes_free_exit(all: [Car], car: Car, target: Place) -> Bool {
+  to = car.driver.to()
+  if car.place == :ring(:outer, to.exit_cell) and target != :exit(to, 0) {
+    any other in all { other.place == :exit(to, 0) }
+  }
+}
+
 pub spec fn cars_of(driver: Driver, all: [Car]) -> Int { all.count(car => car.driver == driver) }
 
 pub spec fn laps_of(group: Group, all: [Car]) -> Int {
@@ -230,6 +238,9 @@ fn Traffic.move(edit self, index: Size, target: Place) {
 
   // A driver enters or changes lanes only when the gap meets that driver's own requirement.
   proved require meets_requirement(@cars, @cars[index], target)
+
+  // A driver on the outer lane passes their exit only when its first cell is taken.
+  proved require takes_free_exit(@cars, @cars[index], target)
 
   @cars[index].move_to(target)
 }
