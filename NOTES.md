@@ -1,9 +1,7 @@
 # Notes
 
 ## Open questions about the spec
-- What should a driver do whose blocked exit is full? It holds five cars, and the ticket's cases stop
-  at four. The ring never stops, so for now they go once more around, and the lap is counted. The
-  other choice is to queue on the ring, which would also halt drivers who are bound elsewhere.
+None.
 
 ## Rules that must always hold
 1. Two cars never share a cell.

@@ -43,7 +43,10 @@ and goes on when it closes, unless it's paused.
 road for a minute, from its exit or from the bypass that leads there, and a sign such as ⊘42 shows the
 seconds that are left. Another `e` sets it back to 60. The wait counts in each driver's own rows, and
 in the queue of the road that they came from. An exit holds five cars, and a driver who finds it full
-goes once more around. A block isn't a change, so the table keeps counting, and it's no part of a layout.
+goes once more around, since the ring never stops. The table counts those laps with all the others.
+A long block, kept up with more presses of `e`, can halt every road: the outer lane fills with circling
+cars, and nobody can enter. A block isn't a change, so the table keeps counting, and it's no part of
+a layout.
 
 **Comparing layouts.** One hour can mislead, so `c` tries each kept layout for ten separate hours,
 from empty roads, with the present flows. Every layout meets the same drivers, those of your seed and
