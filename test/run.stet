@@ -37,9 +37,11 @@ fn main() {
   wait_for(terminal, edit screen, "10×")
 
   // The greatest flow between every pair of roads, for twenty minutes at top speed.
-  flows = "3600\r".repeat(12)
+  // The first few are typed with Ctrl-H, Ctrl-U, Delete, Tab and Shift-Tab.
+  flows = "3609\x080\t" + "9\x153600\t" + "9\x1b[3~3600\x1b[Z\t\t" + "3600\r".repeat(9)
   terminal.add("d{flows}".bytes)
   wait_for(terminal, edit screen, "West  3600 to N 3600 to E 3600 to S")
+  wait_for(terminal, edit screen, "South 3600 to W 3600 to N 3600 to E")
   terminal.add("d+++".bytes)
   wait_for(terminal, edit screen, "300×  0:2")
   terminal.add("w".bytes)
