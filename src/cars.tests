@@ -1,23 +1,16 @@
+import ./driving { drive, drive_to_edge }
 import ./roads { Lane, Turn }
 
 fn car_on_ring(from: Road, turn: Turn, lane: Lane) -> Car {
   var car = Car(Driver { number: 1, from, turn, nerve: :bold, gap: 1 }, :approach(from, lane, 0), 0)
-  drive_to_end(edit car)
-  car.move_to(car.wanted_cell() else panic("it isn't at the line"))
+  drive(edit car, 5)
+  expect car.place == :ring(lane, from.entry_cell)
   car
-}
-
-fn drive_to_end(edit car: Car) {
-  while car.cell_ahead() is some(next) { car.move_to(next) }
-}
-
-fn drive(edit car: Car, cells: Int) {
-  for _ in 0..cells { car.move_to(car.cell_ahead() else panic("the lane ended")) }
 }
 
 test "the outer lane leads to the driver's exit" {
   var car = car_on_ring(each(Road.all), each(Turn.all), :outer)
-  drive_to_end(edit car)
+  drive_to_edge(edit car)
   expect car.place == :exit(car.driver.to(), 4) and car.is_at_edge() and car.delay() == 0
 }
 
@@ -51,7 +44,7 @@ test "the trail of a car that keeps circling stops growing, and still leads out"
   var car = car_on_ring(:north, :left, :inner)
   drive(edit car, 16 + 24 * 1000)
   car.move_to(car.wanted_cell() else panic("it isn't at its exit"))
-  drive_to_end(edit car)
+  drive_to_edge(edit car)
   expect car.extra_laps == 1000 and car.trail.size < 100
   expect car.trail[22..46] == List.filled_by(24, past => Place.ring(:inner, (18 + past) % 24))
   expect car.trail.last_items(6)[..3] == [:ring(:inner, 17), :ring(:outer, 17), :exit(:east, 0)]
@@ -66,8 +59,8 @@ test "each time that a car passes its exit on the outer lane is a lap, and its t
     drive(edit car, 23)
   }
 
-  drive_to_end(edit car)
-  drive_to_end(edit direct)
+  drive_to_edge(edit car)
+  drive_to_edge(edit direct)
   expect car.extra_laps == laps and car.delay() == 24 * laps
   expect car.place == direct.place and car.trail.size == direct.trail.size + 1
   expect car.detour().size == 24 and direct.detour().is_empty()

@@ -1,25 +1,24 @@
 import ./drivers { Driver }
+import ./driving { drive, drive_to_edge, run }
+import ./frames { Cell, cells }
 import ./roads { Turn }
-import ./tally { Tally }
 
 const smallest = Projection(plan.least_columns, plan.least_rows)
 
-fn picture(site: Junction, followed: Car? = none) -> Frame {
-  var frame = Frame((plan.least_columns, plan.least_rows))
+fn picture(
+  site: Junction,
+  followed: Car? = none,
+  size: (Int, Int) = (plan.least_columns, plan.least_rows),
+) -> Frame {
+  var frame = Frame(size)
   draw(edit frame, site, :south, followed)
   frame
 }
 
-// The character at a point of the plan, and its style.
-fn mark_at(frame: Frame, point: Point) -> (Char, Style) {
+// What the smallest map shows at a point of the plan.
+fn cell_at(frame: Frame, point: Point) -> Cell {
   (column, row) = smallest.locate(point)
-  frame.runs()[row].flat_map(run => run.text.char_list().map(mark => (mark, run.style)))[column]
-}
-
-fn run(edit site: Junction, seconds: Size, arriving: [Driver] = []) {
-  var counts = Tally()
-  _ = site.step(arriving, edit counts)
-  for _ in 1..seconds { _ = site.step([], edit counts) }
+  cells(frame)[row][column]
 }
 
 fn driver(from: Road, turn: Turn, nerve: Nerve = :bold) -> Driver {
@@ -34,8 +33,8 @@ test "each road lies on its own side of the map, and the arrows to it point that
     (Road.south, 'W', -9.0, 0.0, '←'),
   )
   frame = picture(Junction())
-  expect mark_at(frame, Point { x, y }).0 == letter
-  expect mark_at(frame, center_of(:approach(from, :inner, 1))).0 == arrow  // for the left turn
+  expect cell_at(frame, Point { x, y }).mark == letter
+  expect cell_at(frame, center_of(:approach(from, :inner, 1))).mark == arrow  // for the left turn
 }
 
 test "a lamp shows its own road's signal" {
@@ -43,58 +42,52 @@ test "a lamp shows its own road's signal" {
   (seconds, lamp, color) = each((4, '●', Color.red), (5, '○', Color.green), (30, '●', Color.red))
   var site = Junction()
   site.entrance(road).next_signal()
-  run(edit site, seconds)
-  (mark, style) = mark_at(picture(site), plan.on_road(road, 0.0, 7.0))
+  _ = run(edit site, seconds)
+  Cell { mark, style } = cell_at(picture(site), plan.on_road(road, 0.0, 7.0))
   expect mark == lamp and style.color == color
 }
 
 test "a car has its driver's color, and a small letter if they're timid" {
   (nerve, letter) = each((Nerve.bold, 'S'), (Nerve.steady, 'S'), (Nerve.timid, 's'))
   var site = Junction()
-  run(edit site, 1, [driver(:north, :ahead, nerve)])
-  (mark, style) = mark_at(picture(site), center_of(:approach(:north, :outer, 0)))
+  _ = run(edit site, 1, [driver(:north, :ahead, nerve)])
+  Cell { mark, style } = cell_at(picture(site), center_of(:approach(:north, :outer, 0)))
   expect mark == letter and style.background == palette.of_nerve(nerve)
 }
 
 test "the number at the map's edge counts the cars that aren't on it" {
   var site = Junction()
   for _ in 0..4 { site.entrance(:west).next_signal() }
-  run(edit site, 15, List.filled(42, driver(:west, :left)))
+  _ = run(edit site, 15, List.filled(42, driver(:west, :left)))
   expect site.traffic.cars.size == 5 and picture(site).text().contains("+37")
 }
 
 test "a bypass that's been removed is drawn until its last car is through" {
   var site = Junction()
   site.entrance(:east).toggle_bypass()
-  run(edit site, 1, [driver(:east, :right)])
+  _ = run(edit site, 1, [driver(:east, :right)])
   site.entrance(:east).toggle_bypass()
   expect Road.all.filter(road => shows_bypass(site, road)) == [:east]
-  run(edit site, 9)
+  _ = run(edit site, 9)
   expect picture(site).runs() == picture(Junction()).runs()
 }
 
 test "a trail changes color where its driver missed their exit" {
   var site = Junction()
-  run(edit site, 7, [driver(:north, :left, :timid)])
-  run(edit site, 19, [driver(:west, :ahead)])
+  _ = run(edit site, 7, [driver(:north, :left, :timid)])
+  _ = run(edit site, 19, [driver(:west, :ahead)])
   frame = picture(site, site.traffic.cars[0])
   colors = [0, 1].map(past => {
-    mark_at(frame, center_of(:ring(:inner, Road.east.exit_cell + past))).1.color
+    cell_at(frame, center_of(:ring(:inner, Road.east.exit_cell + past))).style.color
   })
 
   expect colors == [palette.trail, palette.lapped_trail]
 }
 
-fn drive(edit car: Car, cells: Size) {
-  for _ in 0..cells {
-    car.move_to(car.cell_ahead() else car.wanted_cell() else panic("it's at the edge"))
-  }
-}
-
 fn trail_colors(car: Car, places: [Place]) -> List<Color?> {
   frame = picture(Junction(), car)
   places.map(place => {
-    (mark, style) = mark_at(frame, center_of(place))
+    Cell { mark, style } = cell_at(frame, center_of(place))
     if mark == '◆' { some(style.color) } else { none }
   })
 }
@@ -118,12 +111,6 @@ test "a trail follows a driver past their exit on the outer lane, in the color o
   expect trail_colors(car, places) == [plain, lapped, lapped, lapped, lapped]
 }
 
-fn characters(site: Junction, rows: Size) -> List<List<Char>> {
-  var frame = Frame((2 * rows, rows))
-  draw(edit frame, site, :south, none)
-  frame.runs().map(runs => runs.map(run => run.text).join("").pad_end(2 * rows).char_list())
-}
-
 test "a block's sign is beside its own exit, and covers nothing on a crowded map" {
   (blocked, rows) = (each(Road.all), each(plan.least_rows, 22, 32, 42))
   var site = Junction()
@@ -134,18 +121,18 @@ test "a block's sign is beside its own exit, and covers nothing on a crowded map
   }
 
   everyone = Road.all.flat_map(road => Turn.all.map(turn => driver(road, turn)))
-  run(edit site, 60, List.filled_by(16_000, index => everyone[index % everyone.size]))
-  bare = characters(site, rows)
+  _ = run(edit site, 60, List.filled_by(16_000, index => everyone[index % everyone.size]))
+  bare = cells(picture(site, size: (2 * rows, rows)))
   site.block_exit(blocked)
 
   (exit_column, exit_row) = Projection(2 * rows, rows).locate(center_of(:exit(blocked, 3)))
   var sign = ""
-  for row, line in characters(site, rows) {
-    for column, mark in line {
-      if mark == bare[row][column] { continue }
-      expect bare[row][column] == ' '
+  for row, line in cells(picture(site, size: (2 * rows, rows))) {
+    for column, cell in line {
+      if cell.mark == bare[row][column].mark { continue }
+      expect bare[row][column].mark == ' '
       expect (column - exit_column).abs() + 2 * (row - exit_row).abs() <= rows / 5
-      sign.push_char(mark)
+      sign.push_char(cell.mark)
     }
   }
 
@@ -164,22 +151,16 @@ fn finished_trips(from: Road) -> List<Car> {
   }
 
   trips.push(Car(turning_right, :bypass(from, 0), 0))
-  for edit car in trips {
-    while not car.is_at_edge() { drive(edit car, 1) }
-  }
-
+  for edit car in trips { drive_to_edge(edit car) }
   trips
 }
 
-// Each character of a count, a lamp or a block's sign, with its row, column and style.
-fn readings(site: Junction, size: (Int, Int), followed: Car?) -> List<(Int, Int, Char, Style)> {
-  var frame = Frame(size), found = List<(Int, Int, Char, Style)>()
-  draw(edit frame, site, :south, followed)
-  for row, runs in frame.runs() {
-    for column, (mark, style) in runs.flat_map(
-      run => run.text.char_list().map(mark => (mark, run.style))
-    ) {
-      if mark is '0'..='9' | '+' | 'k' | '●' | '○' | '⊘' { found.push((row, column, mark, style)) }
+// Each cell of a count, a lamp or a block's sign, with its row and column.
+fn readings(frame: Frame) -> List<(Int, Int, Cell)> {
+  var found = List<(Int, Int, Cell)>()
+  for row, line in cells(frame) {
+    for column, cell in line {
+      if cell.mark is '0'..='9' | '+' | 'k' | '●' | '○' | '⊘' { found.push((row, column, cell)) }
     }
   }
 
@@ -196,10 +177,10 @@ test "no trail hides any part of a count, a lamp or a block's sign, at any scale
     site.block_exit(road)
   }
 
-  run(edit site, 1, Road.all.flat_map(road => List.filled(waiting + 1, driver(road, :right))))
+  _ = run(edit site, 1, Road.all.flat_map(road => List.filled(waiting + 1, driver(road, :right))))
   size = (plan.columns_used(2 * rows, rows), rows)
-  bare = readings(site, size, none)
-  text = bare.map(reading => "{reading.2}").join("")
+  bare = readings(picture(site, none, size))
+  text = bare.map(reading => "{reading.2.mark}").join("")
   expect [count, "●", "⊘59"].map(part => text.count(part)) == [4, 4, 4]
-  for car in Road.all.flat_map(finished_trips) { expect readings(site, size, car) == bare }
+  for car in Road.all.flat_map(finished_trips) { expect readings(picture(site, car, size)) == bare }
 }

@@ -1,14 +1,14 @@
 // These drive the whole interface.
 import extra/tui { Color }
 import ./desks { Desk, desk_after, figures, right }
+import ./frames { cells }
 
 const titles = ["North", "East", "South", "West", "Bold", "Steady", "Timid", "All"]
 
 // The colors of the six figures in each of the table's rows, which end at the screen's right edge.
 fn Desk.table_colors(edit self) -> List<List<Color>> {
-  @frame().runs()[13..21].map(runs => {
-    cells = runs.flat_map(run => run.text.char_list().map(_ => run.style.color))
-    List.filled_by(6, figure => cells[79 - number_width * (5 - figure)])
+  cells(@frame())[13..21].map(line => {
+    List.filled_by(6, figure => line[79 - number_width * (5 - figure)].style.color)
   })
 }
 

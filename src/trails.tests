@@ -1,24 +1,23 @@
 import ./drivers { Driver }
-import ./tally { Tally }
+import ./driving { run }
 
 const timid = Driver { number: 1, from: :north, turn: :left, nerve: :timid, gap: 5 }
 
 // This driver pulls out just behind the timid one, and stays there as far as their exit.
 const bold = Driver { number: 2, from: :west, turn: :ahead, nerve: :bold, gap: 1 }
 
-fn run_second(edit site: Junction) {
-  var counts = Tally(), arriving = List<Driver>()
-  if site.now == 0 { arriving.push(timid) }
-  if site.now == 7 { arriving.push(bold) }
-  _ = site.step(arriving, edit counts)
+table arriving_at(second: Size) -> List<Driver> {
+  0    => [timid]
+  7    => [bold]
+  else => []
 }
 
 test "a driver is followed once more around, and out" {
   var site = Junction(), story = List<Text>()
-  run_second(edit site)
+  _ = run(edit site, 1, arriving_at(site.now))
   var followed = worst_off(site.traffic.cars) else panic("there's no car")
   for _ in 0..60 {
-    run_second(edit site)
+    _ = run(edit site, 1, arriving_at(site.now))
     followed.catch_up(site.traffic.cars)
     story.push(followed.activity(site))
     if site.now == 25 {
@@ -33,10 +32,8 @@ test "a driver is followed once more around, and out" {
 }
 
 test "each of a road's cars is offered in turn" {
-  var site = Junction(), counts = Tally(), current: Followed? = none
-  for number in 3..=5 {
-    _ = site.step([Driver { ..timid, number }, bold], edit counts)
-  }
+  var site = Junction(), current: Followed? = none
+  for number in 3..=5 { _ = run(edit site, 1, [Driver { ..timid, number }, bold]) }
 
   for number in [5, 4, 3, 5] {
     current = next_from(:north, site.traffic.cars, current)
@@ -48,7 +45,7 @@ test "each of a road's cars is offered in turn" {
 
 test "one extra lap is worse than any wait, and the longer wait settles a tie" {
   var site = Junction()
-  for _ in 0..25 { run_second(edit site) }
+  for _ in 0..25 { _ = run(edit site, 1, arriving_at(site.now)) }
   circling = site.traffic.cars[0]
   expect circling.extra_laps == 1
 
@@ -61,19 +58,19 @@ test "a driver at the line is at a red light only until it turns green" {
   (presses, expected) = each((1, "giving way"), (2, "at a red light"))
   var site = Junction()
   for _ in 0..presses { site.entrance(:north).next_signal() }
-  for _ in 0..5 { run_second(edit site) }
+  for _ in 0..5 { _ = run(edit site, 1, arriving_at(site.now)) }
   expect Followed { car: site.traffic.cars[0] }.activity(site) == expected
 }
 
 test "a driver on the way out is waiting to leave just while they stand still" {
   (has_bypass, moving) = each((false, "leaving"), (true, "on the bypass"))
-  var site = Junction(), counts = Tally(), story = List<Text>()
+  var site = Junction(), story = List<Text>()
   if has_bypass { site.entrance(:west).toggle_bypass() }
   site.block_exit(:south)
-  _ = site.step([1, 2].map(number => Driver { ..bold, number, turn: :right }), edit counts)
+  _ = run(edit site, 1, [1, 2].map(number => Driver { ..bold, number, turn: :right }))
   while site.traffic.cars.last() is some(car) {
     story.push(Followed { car }.activity(site))
-    _ = site.step([], edit counts)
+    _ = run(edit site, 1)
   }
 
   story.dedup()
