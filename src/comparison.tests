@@ -1,6 +1,6 @@
 // These drive the whole interface. The cases are those of the ticket that asked for this page.
 import extra/tui
-import ./desks { Desk, desk_after, down, figures, keep_the_four, left, right, up }
+import ./desks { Desk, desk_after, down, every_flow, figures, keep_the_four, left, right, up }
 import ./trails { Followed }
 
 // Returns the screen once any figures that these keys call for have been worked out.
@@ -33,8 +33,6 @@ const the_four: List<Text> = [
   "Timid | 44 19 | 41 18 | 29✓ 19 | 41 28✗",
   "All | 36 13 | 35 12 | 23✓ 13 | 33 20✗",
 ]
-
-fn every_flow(flow: Int) -> Text { "d" + "{flow}\r".repeat(12) + "d" }
 
 test "the four stand side by side, with their marks" {
   var desk = desk_after(keep_the_four)
@@ -117,16 +115,15 @@ fn expect_same_run(one: Study, other: Study) {
 
 test "keeping, comparing and forgetting leave the live run as it would have been" {
   var desk = desk_after("")
-  desk.app.study.run(600)
+  _ = desk.run(600)
   _ = desk.press("w")
   var undisturbed = copy desk.app.study
   _ = desk.press("kc")
   _ = desk.wait(each(0s, 200ms, 1s))
   _ = desk.press(each("\x1b", "n\x1b", "bx\x1b", "\r"))
 
-  desk.app.study.run(600)
+  screen = desk.run(600)
   undisturbed.run(600)
-  screen = desk.press("")
   expect_same_run(desk.app.study, undisturbed)
   expect screen.contains("paused  0:20:00")
   expect figures(screen, "All") == ["631", "27", "-", "64", "10", "-"]
@@ -162,8 +159,7 @@ test "the picked row's hours are listed for every layout, in the order of their 
   expect hours(screen, "C").size == 10 and hours(screen, "D").size == 10
 
   var watcher = desk_after("", seed: 3)
-  watcher.app.study.run(3600)
-  expect figures(watcher.press(""), "East")[1] == "41"
+  expect figures(watcher.run(3600), "East")[1] == "41"
 }
 
 test "the hours start from the program's seed" {
@@ -252,7 +248,7 @@ test "other keys do nothing on the page, or behind it" {
 
 test "Enter puts the picked layout on the junction, and every car stays where it is" {
   var desk = desk_after("k{right}b{down}ss")
-  desk.app.study.run(480)
+  _ = desk.run(480)
   before = desk.app.study.junction.traffic.cars
   [bypassing] = before.filter(car => car.place is :bypass(:east, _)) else panic("there's just one")
   desk.app.study.followed = Followed { car: bypassing }
@@ -262,7 +258,7 @@ test "Enter puts the picked layout on the junction, and every car stays where it
   expect desk.app.study.junction.traffic.cars == before
   expect figures(screen, "All")[1..3] == ["18", "19"] and screen.count("▲") == 1
 
-  desk.app.study.run(300)
+  _ = desk.run(300)
   gone = desk.app.study.followed else panic("the trail was lost")
   expect gone.has_left and gone.car.place == :bypass(:east, 8) and gone.car.driver.to() == :north
   expect figures(desk.press(""), "All")[..4] == ["171", "29", "19", "23"]
@@ -273,6 +269,5 @@ test "after Enter and n, an hour's table is the first of that layout's compared 
   var desk = desk_after("k{down}ssk{up}bd900d", seed: 7)
   compared = hours(settle(edit desk, "c" + right.repeat(steps)), letter)[0]
   _ = desk.press("\rn")
-  desk.app.study.run(3600)
-  expect figures(desk.press(""), "All")[1] == "{compared}"
+  expect figures(desk.run(3600), "All")[1] == "{compared}"
 }

@@ -13,6 +13,9 @@ pub const left = "\x1b[D"
 // The opening layout, a signal on the south, a bypass on the east, and a second left arrow there.
 pub const keep_the_four = "k{down}ssksss{right}bkblk"
 
+// The keys that open the form, set all twelve flows and close it.
+pub fn every_flow(flow: Int) -> Text { "d" + "{flow}\r".repeat(12) + "d" }
+
 pub data Desk { app: App, session: ui.Session }
 
 pub fn Desk.new(columns: Int = 80, rows: Int = 24, seed: Int = 1) -> Desk {

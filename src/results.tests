@@ -70,7 +70,7 @@ test "the colors wait for two minutes after every kind of change, and after a re
   _ = desk.press(each("l", "b", "s", "d9d", "c\r", "n"))
   for _ in 0..120 {
     expect desk.has_no_colors()
-    desk.app.study.run(1)
+    _ = desk.run(1)
   }
 
   expect not desk.has_no_colors()

@@ -1,6 +1,6 @@
 import extra/tui
 import ./cars { Car }
-import ./desks { Desk, desk_after, down, figures, keep_the_four, left, right, up }
+import ./desks { Desk, desk_after, down, every_flow, figures, keep_the_four, left, right, up }
 import ./drivers { Nerve }
 import ./roads { Road, Turn }
 
@@ -22,8 +22,8 @@ test "space pauses and resumes, and a dot runs one second" {
 
 test "every car is on the map, with the road that it's bound for and its laps" {
   var desk = Desk()
-  desk.app.study.run(each(100, 200, 300))
-  lines = desk.press("").lines().map(line => line.pad_end(80).upper_ascii().char_list())
+  lines =
+    desk.run(each(100, 200, 300)).lines().map(line => line.pad_end(80).upper_ascii().char_list())
   expect desk.app.study.junction.traffic.cars.size > 5
   for car in desk.app.study.junction.traffic.cars {
     (column, row) = plan.Projection(42, 21).locate(plan.center_of(car.place))
@@ -57,10 +57,10 @@ test "the map shows new arrows, and the signal's color" {
 
 test "the table shows the counts, and a change moves its rates to the columns for what was" {
   var desk = Desk()
-  desk.app.study.run(600)
+  screen = desk.run(600)
   counts = desk.app.study.current.tally.total
   (delay, rate) = ("{counts.delay_per_car() else -1}", "{counts.laps_per_hundred() else -1}")
-  expect figures(desk.press(""), "All")
+  expect figures(screen, "All")
     == ["{counts.departures}", delay, "-", "{counts.extra_laps}", rate, "-"]
 
   carried = "{desk.app.study.junction.start_tally().total.delay_per_car() else -1}"
@@ -69,16 +69,15 @@ test "the table shows the counts, and a change moves its rates to the columns fo
 
 test "each row shows its own drivers' figures, beside what theirs were" {
   var desk = Desk()
-  desk.app.study.run(1800)
+  _ = desk.run(1800)
   before = desk.app.study.current.tally
   _ = desk.press("ss")
-  desk.app.study.run(1800)
+  screen = desk.run(1800)
   after = desk.app.study.current.tally
 
   rows = Road.all.map(road => (road.title, after.of_road(road), before.of_road(road)))
     + Nerve.all.map(nerve => (nerve.title, after.of_nerve(nerve), before.of_nerve(nerve)))
     + [("All", after.total, before.total)]
-  screen = desk.press("")
   for (title, now, was) in rows {
     expected: [Int?; 6] = [
       now.departures,
@@ -97,20 +96,20 @@ test "each row shows its own drivers' figures, beside what theirs were" {
 
 test "a signal on the south turns the east's delay green and its own red" {
   var desk = Desk()
-  desk.app.study.run(3600)
+  _ = desk.run(3600)
   _ = desk.press("ssn")
-  desk.app.study.run(3600)
+  screen = desk.run(3600)
   (title, color) = each(("East", tui.Color.green), ("South", tui.Color.red))
   above_footer = desk.frame().runs()[..24 - footer_rows]
   line = above_footer.last_where(runs => runs.any(run => run.text.contains(title)))
     else panic("there's no such row")
   colored = line.first_where(run => run.style.color == color) else panic("nothing has that color")
-  expect colored.text.trim() == figures(desk.press(""), title)[1]
+  expect colored.text.trim() == figures(screen, title)[1]
 }
 
 test "n empties the roads and resets the clock" {
   var desk = Desk()
-  desk.app.study.run(60)
+  _ = desk.run(60)
   expect desk.press("n").contains("5×  0:00:00") and desk.app.study.junction.traffic.cars.is_empty()
 }
 
@@ -123,7 +122,7 @@ fn Desk.cars(self) -> (List<Car>, List<Size>) {
 test "while it's paused, only n and the dot move a car or take one away" {
   var desk = Desk()
   _ = desk.press(" ssss")
-  desk.app.study.run(300)
+  _ = desk.run(300)
   before = desk.cars()
   expect desk.app.study.junction.backlog(:south) > 0
 
@@ -138,8 +137,7 @@ test "while it's paused, only n and the dot move a car or take one away" {
 test "a long red light fills that road's graph, and the change is marked" {
   var desk = Desk()
   expect desk.press("ssssb").contains("←↑│↑→ bs")
-  desk.app.study.run(360)
-  lines = desk.press("").lines()
+  lines = desk.run(360).lines()
   expect lines[6].contains("South   {desk.app.study.junction.queue(:south)}")
   expect [2, 4, 6, 8].map(row => lines[row].contains("█")) == [false, false, true, false]
   expect lines[10].char_list().find('▲') == 80 - 360 / 15
@@ -166,7 +164,7 @@ test "moving or finishing sets a flow, Backspace corrects it and Escape drops it
 test "typing a flow starts the table afresh only if it's a new one" {
   (flow, period) = each(("400", "Last 0:01:00"), ("401", "Last 0:00:00"))
   var desk = Desk()
-  desk.app.study.run(60)
+  _ = desk.run(60)
   expect desk.press("d{flow}d").contains(period)
 }
 
@@ -190,7 +188,7 @@ test "whatever character is typed in a flow, it's set as typed or refused, and n
   typed = if key is ' ' | 'n' { "1{key}2" } else { each("1{key}2", "{key}12") }
 
   var desk = Desk(), expected = desk.flows()
-  desk.app.study.run(10)
+  _ = desk.run(10)
   screen = desk.press("d{typed}\r")
   if key.is_digit() { expected[6] = typed.to_int() else panic("it's all digits") }
   expect desk.flows() == expected and screen.contains("Not set") == not key.is_digit()
@@ -200,7 +198,7 @@ test "whatever character is typed in a flow, it's set as typed or refused, and n
 test "between flows, the form lets the student pause, rerun and read the help" {
   (key, shown) = each((" ", "paused  0:00:10"), ("n", "5×  0:00:00"), ("?", "Help"))
   var desk = Desk()
-  desk.app.study.run(10)
+  _ = desk.run(10)
   expect desk.press("d7\r{key}").contains(shown) and desk.app.form is not none
 }
 
@@ -208,7 +206,7 @@ test "t trails a driver from the road that's picked" {
   (key, road) = each((up, Road.north), (right, Road.east), (down, Road.south), (left, Road.west))
   var desk = Desk()
   desk.app.study.apply(:flow(road, :left, 3600))
-  desk.app.study.run(60)
+  _ = desk.run(60)
   _ = desk.press("{key}t")
   expect desk.app.study.followed?.car.driver.from == road
 }
@@ -216,7 +214,7 @@ test "t trails a driver from the road that's picked" {
 test "w trails the driver who's worst off of all on the map" {
   var desk = Desk()
   for _ in 0..10 {
-    desk.app.study.run(60)
+    _ = desk.run(60)
     _ = desk.press("w")
     worst = desk.app.study.followed?.car else panic("nobody is trailed")
     for car in desk.app.study.junction.traffic.cars {
@@ -227,10 +225,9 @@ test "w trails the driver who's worst off of all on the map" {
 
 test "a trail stays on the map after its driver has gone, until it's put away" {
   var desk = Desk()
-  desk.app.study.run(100)
+  _ = desk.run(100)
   expect desk.press(each("t", "w")).contains("s gap: ")
-  desk.app.study.run(300)
-  screen = desk.press("")
+  screen = desk.run(300)
   expect screen.contains("lost, gone") and screen.count("◆") >= 5
   expect not desk.press(each("\x1b", "n")).contains("◆")
 }
@@ -286,15 +283,14 @@ test "no keys upset the program, or cut off a line" (choices: [u8; 16]) {
     }
 
     desk.session.send_event(events[choice % events.size])
-    desk.app.study.run(20)
-    expect not desk.press("").contains("…")
+    expect not desk.run(20).contains("…")
   }
 }
 
 test "nothing is cut off after ten hours of the greatest flows" {
   var desk = Desk()
-  _ = desk.press("d" + "3600\r".repeat(12) + "d")
-  desk.app.study.run(36_000)
+  _ = desk.press(every_flow(3600))
+  _ = desk.run(36_000)
   for _ in 0..12 { expect not desk.press("t").contains("…") }
 }
 
@@ -318,7 +314,7 @@ test "k only names a layout that's already kept, whatever the flows, and refuses
 
 test "what k says doesn't hide the driver who's being trailed" {
   var desk = Desk()
-  desk.app.study.run(100)
+  _ = desk.run(100)
   before = desk.press("w").lines()
   after = desk.press("k").lines()
   expect after[..23] == before[..23] and after[23].contains("Kept as layout A.")
