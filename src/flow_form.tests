@@ -132,3 +132,62 @@ test "however long she takes over the form, her keys give the same flows, clock 
   expect slow.press("\x1b") == quick.press("{keys}\x1b") and slow.flows() == quick.flows()
   expect slow.wait(100ms) == quick.wait(100ms)
 }
+
+test "all twelve flows can be typed in a row, while the traffic waits" {
+  var desk = Desk()
+  _ = desk.press("{up}d0\r1\r2\r3\r4\r5\r6\r7\r8\r9\r0000010\r3600\r")
+  expect desk.flows() == [0, 1, 2, 3, 4, 5, 6, 7, 8, 9, 10, 3600]
+  screen = desk.wait(1s)
+  expect screen.contains("West     9 to N   10 to E 3600 to S") and screen.contains("0:00:00")
+  _ = desk.press("d")
+  expect desk.wait(1s).contains("0:00:05")
+}
+
+test "moving or finishing sets a flow, Backspace corrects it and Escape drops it" {
+  var desk = Desk(), expected = desk.flows()
+  _ = desk.press("d19\x7f{up}2{left}3{down}{right}{right}4d")
+  (expected[6], expected[3], expected[2], expected[7]) = (1, 2, 3, 4)
+  expect desk.flows() == expected
+  expect desk.press("d77\x1b").contains("extra laps") and desk.flows() == expected
+}
+
+test "typing a flow starts the table afresh only if it's a new one" {
+  (flow, period) = each(("400", "Last 0:01:00"), ("401", "Last 0:00:00"))
+  var desk = Desk()
+  _ = desk.run(60)
+  expect desk.press("d{flow}d").contains(period)
+}
+
+test "a flow that's too large is refused, and the form stays open" {
+  var desk = Desk()
+  before = desk.flows()
+  screen = desk.press("d" + each("3601", "10000", "9999999999999999999999") + each("\r", "d"))
+  expect screen.contains("Not set: use digits only, 0 to 3600.") and desk.flows() == before
+}
+
+test "a flow with a point or a minus sign is refused, and not read as another number" {
+  var desk = Desk()
+  before = desk.flows()
+  screen = desk.press("d" + each("41.5", "41,5", "-50", "1e3", "10 20") + "\r")
+  expect desk.flows() == before and screen.contains("Not set")
+}
+
+test "whatever character is typed in a flow, it's set as typed or refused, and nothing else changes" {
+  keys = List.filled_by(95, index => Char(u8(32 + index))) + ['½', '−', '五']
+  key = each(keys.filter(other => other is not 'd' | 'q' | '?'))
+  typed = if key is ' ' | 'n' { "1{key}2" } else { each("1{key}2", "{key}12") }
+
+  var desk = Desk(), expected = desk.flows()
+  _ = desk.run(10)
+  screen = desk.press("d{typed}\r")
+  if key.is_digit() { expected[6] = typed.to_int() else panic("it's all digits") }
+  expect desk.flows() == expected and screen.contains("Not set") == not key.is_digit()
+  expect screen.contains("5×  0:00:10")
+}
+
+test "between flows, the form lets the student pause, rerun and read the help" {
+  (key, shown) = each((" ", "paused  0:00:10"), ("n", "5×  0:00:00"), ("?", "Help"))
+  var desk = Desk()
+  _ = desk.run(10)
+  expect desk.press("d7\r{key}").contains(shown) and desk.app.form is not none
+}

@@ -75,3 +75,55 @@ test "the colors wait for two minutes after every kind of change, and after a re
 
   expect not desk.has_no_colors()
 }
+
+test "the table shows the counts, and a change moves its rates to the columns for what was" {
+  var desk = Desk()
+  screen = desk.run(600)
+  counts = desk.app.study.current.tally.total
+  (delay, rate) = ("{counts.delay_per_car() else -1}", "{counts.laps_per_hundred() else -1}")
+  expect figures(screen, "All")
+    == ["{counts.departures}", delay, "-", "{counts.extra_laps}", rate, "-"]
+
+  carried = "{desk.app.study.junction.start_tally().total.delay_per_car() else -1}"
+  expect figures(desk.press("b"), "All") == ["0", carried, delay, "0", "-", rate]
+}
+
+test "each row shows its own drivers' figures, beside what theirs were" {
+  var desk = Desk()
+  _ = desk.run(1800)
+  before = desk.app.study.current.tally
+  _ = desk.press("ss")
+  screen = desk.run(1800)
+  after = desk.app.study.current.tally
+
+  rows = Road.all.map(road => (road.title, after.of_road(road), before.of_road(road)))
+    + Nerve.all.map(nerve => (nerve.title, after.of_nerve(nerve), before.of_nerve(nerve)))
+    + [("All", after.total, before.total)]
+  for (title, now, was) in rows {
+    expected: [Int?; 6] = [
+      now.departures,
+      now.delay_per_car(),
+      was.delay_per_car(),
+      now.extra_laps,
+      now.laps_per_hundred(),
+      was.laps_per_hundred(),
+    ]
+    expect figures(screen, title).map(figure => figure.to_int()) == expected
+  }
+
+  // Otherwise one row could stand in for another.
+  expect Set.of(rows.map(row => (row.2.delay_per_car(), row.2.laps_per_hundred()))).size == 8
+}
+
+test "a signal on the south turns the east's delay green and its own red" {
+  var desk = Desk()
+  _ = desk.run(3600)
+  _ = desk.press("ssn")
+  screen = desk.run(3600)
+  (title, color) = each(("East", Color.green), ("South", Color.red))
+  above_footer = desk.frame().runs()[..21]
+  line = above_footer.last_where(runs => runs.any(run => run.text.contains(title)))
+    else panic("there's no such row")
+  colored = line.first_where(run => run.style.color == color) else panic("nothing has that color")
+  expect colored.text.trim() == figures(screen, title)[1]
+}

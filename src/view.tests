@@ -1,7 +1,5 @@
-import extra/tui
 import ./cars { Car }
 import ./desks { Desk, desk_after, down, every_flow, figures, keep_the_four, left, right, up }
-import ./drivers { Nerve }
 import ./roads { Road, Turn }
 
 test "the traffic runs at the speed that's shown" {
@@ -55,58 +53,6 @@ test "the map shows new arrows, and the signal's color" {
   expect desk.press("s").contains("●") and desk.press(".....").contains("○")
 }
 
-test "the table shows the counts, and a change moves its rates to the columns for what was" {
-  var desk = Desk()
-  screen = desk.run(600)
-  counts = desk.app.study.current.tally.total
-  (delay, rate) = ("{counts.delay_per_car() else -1}", "{counts.laps_per_hundred() else -1}")
-  expect figures(screen, "All")
-    == ["{counts.departures}", delay, "-", "{counts.extra_laps}", rate, "-"]
-
-  carried = "{desk.app.study.junction.start_tally().total.delay_per_car() else -1}"
-  expect figures(desk.press("b"), "All") == ["0", carried, delay, "0", "-", rate]
-}
-
-test "each row shows its own drivers' figures, beside what theirs were" {
-  var desk = Desk()
-  _ = desk.run(1800)
-  before = desk.app.study.current.tally
-  _ = desk.press("ss")
-  screen = desk.run(1800)
-  after = desk.app.study.current.tally
-
-  rows = Road.all.map(road => (road.title, after.of_road(road), before.of_road(road)))
-    + Nerve.all.map(nerve => (nerve.title, after.of_nerve(nerve), before.of_nerve(nerve)))
-    + [("All", after.total, before.total)]
-  for (title, now, was) in rows {
-    expected: [Int?; 6] = [
-      now.departures,
-      now.delay_per_car(),
-      was.delay_per_car(),
-      now.extra_laps,
-      now.laps_per_hundred(),
-      was.laps_per_hundred(),
-    ]
-    expect figures(screen, title).map(figure => figure.to_int()) == expected
-  }
-
-  // Otherwise one row could stand in for another.
-  expect Set.of(rows.map(row => (row.2.delay_per_car(), row.2.laps_per_hundred()))).size == 8
-}
-
-test "a signal on the south turns the east's delay green and its own red" {
-  var desk = Desk()
-  _ = desk.run(3600)
-  _ = desk.press("ssn")
-  screen = desk.run(3600)
-  (title, color) = each(("East", tui.Color.green), ("South", tui.Color.red))
-  above_footer = desk.frame().runs()[..24 - footer_rows]
-  line = above_footer.last_where(runs => runs.any(run => run.text.contains(title)))
-    else panic("there's no such row")
-  colored = line.first_where(run => run.style.color == color) else panic("nothing has that color")
-  expect colored.text.trim() == figures(screen, title)[1]
-}
-
 test "n empties the roads and resets the clock" {
   var desk = Desk()
   _ = desk.run(60)
@@ -141,65 +87,6 @@ test "a long red light fills that road's graph, and the change is marked" {
   expect lines[6].contains("South   {desk.app.study.junction.queue(:south)}")
   expect [2, 4, 6, 8].map(row => lines[row].contains("█")) == [false, false, true, false]
   expect lines[10].char_list().find('▲') == 80 - 360 / 15
-}
-
-test "all twelve flows can be typed in a row, while the traffic waits" {
-  var desk = Desk()
-  _ = desk.press("{up}d0\r1\r2\r3\r4\r5\r6\r7\r8\r9\r0000010\r3600\r")
-  expect desk.flows() == [0, 1, 2, 3, 4, 5, 6, 7, 8, 9, 10, 3600]
-  screen = desk.wait(1s)
-  expect screen.contains("West     9 to N   10 to E 3600 to S") and screen.contains("0:00:00")
-  _ = desk.press("d")
-  expect desk.wait(1s).contains("0:00:05")
-}
-
-test "moving or finishing sets a flow, Backspace corrects it and Escape drops it" {
-  var desk = Desk(), expected = desk.flows()
-  _ = desk.press("d19\x7f{up}2{left}3{down}{right}{right}4d")
-  (expected[6], expected[3], expected[2], expected[7]) = (1, 2, 3, 4)
-  expect desk.flows() == expected
-  expect desk.press("d77\x1b").contains("extra laps") and desk.flows() == expected
-}
-
-test "typing a flow starts the table afresh only if it's a new one" {
-  (flow, period) = each(("400", "Last 0:01:00"), ("401", "Last 0:00:00"))
-  var desk = Desk()
-  _ = desk.run(60)
-  expect desk.press("d{flow}d").contains(period)
-}
-
-test "a flow that's too large is refused, and the form stays open" {
-  var desk = Desk()
-  before = desk.flows()
-  screen = desk.press("d" + each("3601", "10000", "9999999999999999999999") + each("\r", "d"))
-  expect screen.contains("Not set: use digits only, 0 to 3600.") and desk.flows() == before
-}
-
-test "a flow with a point or a minus sign is refused, and not read as another number" {
-  var desk = Desk()
-  before = desk.flows()
-  screen = desk.press("d" + each("41.5", "41,5", "-50", "1e3", "10 20") + "\r")
-  expect desk.flows() == before and screen.contains("Not set")
-}
-
-test "whatever character is typed in a flow, it's set as typed or refused, and nothing else changes" {
-  keys = List.filled_by(95, index => Char(u8(32 + index))) + ['½', '−', '五']
-  key = each(keys.filter(other => other is not 'd' | 'q' | '?'))
-  typed = if key is ' ' | 'n' { "1{key}2" } else { each("1{key}2", "{key}12") }
-
-  var desk = Desk(), expected = desk.flows()
-  _ = desk.run(10)
-  screen = desk.press("d{typed}\r")
-  if key.is_digit() { expected[6] = typed.to_int() else panic("it's all digits") }
-  expect desk.flows() == expected and screen.contains("Not set") == not key.is_digit()
-  expect screen.contains("5×  0:00:10")
-}
-
-test "between flows, the form lets the student pause, rerun and read the help" {
-  (key, shown) = each((" ", "paused  0:00:10"), ("n", "5×  0:00:00"), ("?", "Help"))
-  var desk = Desk()
-  _ = desk.run(10)
-  expect desk.press("d7\r{key}").contains(shown) and desk.app.form is not none
 }
 
 test "t trails a driver from the road that's picked" {
