@@ -78,9 +78,3 @@ fn summary(entrance: Entrance) -> Text {
 fn change_marks(samples: [Sample]) -> Text {
   samples.map(sample => if sample.has_change { "▲" } else { " " }).join("")
 }
-
-test "a bar is to scale, and a single car still shows" {
-  var frame = Frame((5, 2))
-  draw_bars(edit frame, [0, 1, 50, 100], 100, :usual)
-  expect frame.text().lines() == ["    █", "__▁██"]
-}

@@ -1,3 +1,4 @@
+import ./desks { Desk, desk_after, down, right, up }
 import ./drivers { Driver }
 import ./driving { drive, drive_to_edge, run }
 import ./frames { Cell, cells }
@@ -183,4 +184,31 @@ test "no trail hides any part of a count, a lamp or a block's sign, at any scale
   text = bare.map(reading => "{reading.2.mark}").join("")
   expect [count, "●", "⊘59"].map(part => text.count(part)) == [4, 4, 4]
   for car in Road.all.flat_map(finished_trips) { expect readings(picture(site, car, size)) == bare }
+}
+
+test "every car is on the map, with the road that it's bound for and its laps" {
+  var desk = Desk()
+  lines =
+    desk.run(each(100, 200, 300)).lines().map(line => line.pad_end(80).upper_ascii().char_list())
+  expect desk.app.study.junction.traffic.cars.size > 5
+  for car in desk.app.study.junction.traffic.cars {
+    (column, row) = Projection(42, 21).locate(center_of(car.place))
+    laps = if car.extra_laps == 0 { " " } else { "{car.extra_laps}" }
+    expect "{lines[row][column]}{lines[row][column + 1]}" == "{car.driver.to().letter}{laps}"
+  }
+}
+
+test "the map shows new arrows, and the signal's color" {
+  var desk = Desk()
+  expect desk.press("").lines()[19].contains("← ↑")
+  expect desk.press("ll").lines()[19].contains("↑ ←")
+  expect desk.press("s").contains("●") and desk.press(".....").contains("○")
+}
+
+test "a trail along a bypass that's been removed doesn't hide the count beyond the map" {
+  (road_key, driver, count) = each((down, "#2 S→E", "+100"), (up, "#4 N→W", "+92"))
+  var desk = desk_after("{road_key}bd{right}{right}3600\rd..tb")
+  screen = desk.run(120)
+  expect screen.contains(driver) and screen.count("◆") >= 8
+  expect screen.contains(count)
 }

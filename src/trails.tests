@@ -1,3 +1,4 @@
+import ./desks { Desk, desk_after, down, left, right, up }
 import ./drivers { Driver }
 import ./driving { run }
 
@@ -75,4 +76,56 @@ test "a driver on the way out is waiting to leave just while they stand still" {
 
   story.dedup()
   expect story.last_items(3) == [moving, "waiting to leave", moving]
+}
+
+test "t trails a driver from the road that's picked" {
+  (key, road) = each((up, Road.north), (right, Road.east), (down, Road.south), (left, Road.west))
+  var desk = Desk()
+  desk.app.study.apply(:flow(road, :left, 3600))
+  _ = desk.run(60)
+  _ = desk.press("{key}t")
+  expect desk.app.study.followed?.car.driver.from == road
+}
+
+test "w trails the driver who's worst off of all on the map" {
+  var desk = Desk()
+  for _ in 0..10 {
+    _ = desk.run(60)
+    _ = desk.press("w")
+    worst = desk.app.study.followed?.car else panic("nobody is trailed")
+    for car in desk.app.study.junction.traffic.cars {
+      expect (car.extra_laps, car.delay()) <= (worst.extra_laps, worst.delay())
+    }
+  }
+}
+
+test "a trail stays on the map after its driver has gone, until it's put away" {
+  var desk = Desk()
+  _ = desk.run(100)
+  expect desk.press(each("t", "w")).contains("s gap: ")
+  screen = desk.run(300)
+  expect screen.contains("lost, gone") and screen.count("◆") >= 5
+  expect not desk.press(each("\x1b", "n")).contains("◆")
+}
+
+fn Desk.trail_after(edit self, seconds: Size) -> Text { @run(seconds).lines()[21] }
+
+test "a driver who's alone, and turns right from the inner lane, isn't kept from their exit" {
+  var desk = desk_after("d0\r0\r60\r" + "0\r".repeat(9) + "d{down}r")
+  _ = desk.run(35)
+  _ = desk.press("t")
+  expect desk.trail_after(5)
+    == "#1 S→E bold, needs a 1s gap: 0 extra laps, 0s lost, on the inner lane"
+  expect desk.trail_after(1).ends_with("on the outer lane")
+}
+
+test "a driver can't get across from their first try to their last" {
+  var desk = desk_after("r")
+  _ = desk.run(216)
+  line = desk.press("tttttt").lines()[21]
+  expect line.starts_with("#105 S→E") and line.ends_with("giving way")
+  expect desk.trail_after(1).ends_with("on the inner lane")
+  for _ in 0..4 { expect desk.trail_after(1).ends_with("can't get across") }
+  last = desk.trail_after(1)
+  expect last.contains(" 1 extra lap,") and last.ends_with("on the inner lane")
 }
