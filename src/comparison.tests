@@ -271,3 +271,17 @@ test "after Enter and n, an hour's table is the first of that layout's compared 
   _ = desk.press("\rn")
   expect figures(desk.run(3600), "All")[1] == "{compared}"
 }
+
+test "from 28 rows, a blank line comes before the legend, the hours and the description" {
+  (height, gap) = each((27, 0), (28, 1))
+  var desk = Desk(80, height)
+  lines = settle(edit desk, " nkc").lines()
+  expect lines[11].starts_with("▸All") and lines[12 + gap].starts_with("✓ better")
+  for start in ["✓ better", "All: delay per car", "Layout A"] {
+    row = lines.find_where(line => line.starts_with(start)) else panic("there's no {start}")
+    expect lines[row - gap..row].all(line => line.is_blank())
+      and not lines[row - gap - 1].is_blank()
+  }
+
+  expect lines[height - 1].starts_with("←→ layout")
+}

@@ -56,6 +56,16 @@ pub fn Desk.wait(edit self, time: Duration) -> Text {
   @press("")
 }
 
+pub fn Desk.resize(edit self, columns: Int, rows: Int) -> Text {
+  @session.resize((columns, rows))
+  @press("")
+}
+
+// The last three lines of the screen.
+pub fn Desk.footer(edit self) -> List<Text> {
+  @frame().runs().last_items(3).map(runs => Text(runs.map(run => run.text).join("").trim_end()))
+}
+
 // All twelve, in the order of the form's cells.
 pub fn Desk.flows(self) -> List<Int> {
   Road.all.flat_map(from => Turn.all.map(turn => Int(@app.study.demand.flow(from, turn))))

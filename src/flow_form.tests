@@ -191,3 +191,15 @@ test "between flows, the form lets the student pause, rerun and read the help" {
   _ = desk.run(10)
   expect desk.press("d7\r{key}").contains(shown) and desk.app.form is not none
 }
+
+test "the help and q work while a flow is being typed" {
+  var desk = desk_after("d12")
+  expect desk.press("?").contains("Help")
+  screen = desk.press("\x1b")
+  expect not screen.contains("Help") and screen.contains("South   12 to W")
+  expect desk.south_flows() == [400, 300, 40]
+  _ = desk.press("\r")
+  expect desk.south_flows() == [12, 300, 40]
+  _ = desk.press("5q")
+  expect desk.session.has_quit()
+}

@@ -127,3 +127,18 @@ test "a signal on the south turns the east's delay green and its own red" {
   colored = line.first_where(run => run.style.color == color) else panic("nothing has that color")
   expect colored.text.trim() == figures(screen, title)[1]
 }
+
+test "a queue beyond the map brings its delay across a change, each driver to their own rows" {
+  var desk = desk_after("ssss")
+  _ = desk.run(600)
+  _ = desk.press("s")
+  (seconds, beyond_map, queue, delays) = each(
+    (0, "+74", "South   81", ["164", "125", "164", "138", "146"]),
+    (60, "+70", "South   75", ["193", "128", "162", "146", "147"]),
+  )
+  screen = desk.run(seconds)
+  expect screen.contains(beyond_map) and screen.lines()[6].contains(queue)
+  for index, title in ["South", "Bold", "Steady", "Timid", "All"] {
+    expect figures(screen, title)[1] == delays[index]
+  }
+}

@@ -1,6 +1,10 @@
-import ./desks { Desk, desk_after, down, left, right, up }
+import extra/tui { Color }
+import ./desks { Desk, desk_after, down, every_flow, left, right, up }
 import ./drivers { Driver }
 import ./driving { run }
+import ./frames { cells }
+import ./palette
+import ./plan
 
 const timid = Driver { number: 1, from: :north, turn: :left, nerve: :timid, gap: 5 }
 
@@ -128,4 +132,47 @@ test "a driver can't get across from their first try to their last" {
   for _ in 0..4 { expect desk.trail_after(1).ends_with("can't get across") }
   last = desk.trail_after(1)
   expect last.contains(" 1 extra lap,") and last.ends_with("on the inner lane")
+}
+
+// The color of each ◆ on the screen.
+fn Desk.trail_colors(edit self) -> List<Color> {
+  cells(@frame())
+    .flat_map(row => row.filter(cell => cell.mark == '◆').map(cell => cell.style.color))
+}
+
+test "a trail shows a lap on the inner lane, and then one past a full exit" {
+  var desk = desk_after("")
+  _ = desk.run(300)
+  _ = desk.press("{up}e")
+  _ = desk.run(60)
+  expect desk.press("w").lines()[21]
+    == "#149 W→N steady, needs a 3s gap: 2 extra laps, 48s lost, on the outer lane"
+  expect desk.trail_after(12).ends_with("gone")
+
+  colors = desk.trail_colors()
+  expect colors.size == 47 and colors.count(color => color == palette.trail) == 8
+  expect colors.count(color => color == palette.lapped_trail) == 39
+  screen = cells(desk.frame())
+  for cell in 0..5 {
+    (column, row) = plan.Projection(42, 21).locate(plan.center_of(:approach(:west, :inner, cell)))
+    expect screen[row][column].mark == '◆' and screen[row][column].style.color == palette.trail
+  }
+}
+
+test "a trail counts ten extra laps, where the car itself has room for one digit" {
+  var desk = desk_after(every_flow(0) + "{up}d60d{left}d{right}3600d")
+  _ = desk.run(235)
+  screen = desk.press("w")
+  expect screen.lines()[21]
+    == "#2 W→E steady, needs a 3s gap: 10 extra laps, 241s lost, on the inner lane"
+  expect screen.count("E+") == 1 and screen.count("E9") == 7
+}
+
+test "t trails nobody if the picked road has no car on the map" {
+  var desk = desk_after("ssss")
+  _ = desk.run(20)
+  expect desk.press("t").lines()[21]
+    == "#9 S→W steady, needs a 2s gap: 0 extra laps, 2s lost, queuing"
+  expect desk.press("n.....w").lines()[21].starts_with("#1 ")
+  expect not desk.press("{up}t").contains("s gap: ") and desk.app.study.followed is none
 }

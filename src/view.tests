@@ -1,6 +1,6 @@
 import ./cars { Car }
-import ./desks { Desk, desk_after, down, every_flow, figures, keep_the_four, left, right, up }
-import ./roads { Road, Turn }
+import ./desks { Desk, desk_after, down, every_flow, left, right, up }
+import ./roads { Road }
 
 test "the traffic runs at the speed that's shown" {
   (keys, shown) = each(("", "5×  0:00:05"), ("---", "1×  0:00:01"), ("++=++", "300×  0:05:00"))
@@ -81,4 +81,13 @@ test "nothing is cut off after ten hours of the greatest flows" {
   _ = desk.press(every_flow(3600))
   _ = desk.run(36_000)
   for _ in 0..12 { expect not desk.press("t").contains("…") }
+}
+
+test "on a terminal that's too small, the keys carry on unseen" {
+  var desk = desk_after("")
+  message = desk.resize(79, 24)
+  expect message.trim() == "Enlarge the terminal to 80×24, or press q to quit."
+  expect desk.press("ss" + ".".repeat(10)) == message
+  expect desk.resize(80, 24).contains("paused  0:00:10")
+  expect desk.footer()[1].starts_with("South") and desk.footer()[1].ends_with("s red 10/30")
 }
