@@ -1,4 +1,4 @@
-// These drive the whole interface. The cases are those of the ticket that asked for `e`.
+// These drive the whole interface.
 import ./desks { Desk, desk_after, down, figures, left, right, up }
 import ./roads { Place, Road }
 

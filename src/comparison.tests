@@ -1,4 +1,4 @@
-// These drive the whole interface. The cases are those of the ticket that asked for this page.
+// These drive the whole interface.
 import extra/tui
 import ./desks { Desk, desk_after, down, every_flow, figures, keep_the_four, left, right, up }
 import ./trails { Followed }

@@ -5,14 +5,14 @@ fn after_an_hour(changes: [Change]) -> Tally {
   experiment.current.tally
 }
 
-fn delay(counts: Tally, road: Road) -> Int {
-  counts.of_road(road).delay_per_car() else panic("no delay is shown")
+fn delay(hour: Tally, road: Road) -> Int {
+  hour.of_road(road).delay_per_car() else panic("no delay is shown")
 }
 
 test "at the start, the east is starved and timid drivers circle most" {
-  counts = after_an_hour([])
-  for road in [Road.north, :south, :west] { expect delay(counts, :east) > 2 * delay(counts, road) }
-  expect counts.of_nerve(:timid).extra_laps > 2 * counts.of_nerve(:bold).extra_laps
+  hour = after_an_hour([])
+  for road in [Road.north, :south, :west] { expect delay(hour, :east) > 2 * delay(hour, road) }
+  expect hour.of_nerve(:timid).extra_laps > 2 * hour.of_nerve(:bold).extra_laps
 }
 
 test "a signal on the south relieves the east, at the south's expense" {
@@ -64,10 +64,10 @@ test "a restart brings the same drivers after the student has entered her own fl
 }
 
 test "a starved road's delay is never longer than the run" {
-  counts = after_an_hour([:flow(:south, :left, 3600), :flow(:east, :ahead, 3600)])
-  east = counts.of_road(:east)
+  hour = after_an_hour([:flow(:south, :left, 3600), :flow(:east, :ahead, 3600)])
+  east = hour.of_road(:east)
   expect 0 < east.departures < east.arrivals / 4
-  expect 900 < delay(counts, :east) <= 3600
+  expect 900 < delay(hour, :east) <= 3600
 }
 
 test "a starved road's delay is shown, and is no longer than the run, after its flows are cut" {

@@ -15,14 +15,18 @@ pub data Counts {
   extra_laps: Size = 0,
 }
 
-pub fn Counts.delay(self) -> Int { @seconds_stopped + @extra_laps * ring_cells }
+// The seconds that have been lost since counting began.
+fn Counts.new_delay(self) -> Int { @seconds_stopped + @extra_laps * ring_cells }
+
+// The seconds that these drivers have lost in all, before counting began too.
+fn Counts.delay(self) -> Int { @carried_over.delay + @new_delay() }
 
 // The mean of what each driver has lost on their trip so far, whether or not they've left.
 pub fn Counts.delay_per_car(self) -> Int? {
   spec lost = @carried_over.delay + @seconds_stopped + 24 * @extra_laps
   claim is_nearest_share(result, lost, @carried_over.cars + @arrivals)
 
-  share(@carried_over.delay + @delay(), @carried_over.cars + @arrivals)
+  share(@delay(), @carried_over.cars + @arrivals)
 }
 
 // The same, without the seconds that were lost before counting began.
@@ -33,7 +37,7 @@ pub fn Counts.new_delay_per_car(self) -> Int? {
     @carried_over.cars + @arrivals,
   )
 
-  share(@delay(), @carried_over.cars + @arrivals)
+  share(@new_delay(), @carried_over.cars + @arrivals)
 }
 
 pub fn Counts.laps_per_hundred(self) -> Int? {

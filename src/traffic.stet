@@ -74,7 +74,8 @@ pub fn Traffic.admit(edit self, driver: Driver, place: Place, seconds_stopped: S
   true
 }
 
-// Runs one second. Cars on the ring go first, and those at a give-way line take what gaps are left.
+// Runs one second. Cars at the map's edge leave, and the rest drive on, those on exits first. Then
+// drivers on the ring change lanes, and those at a give-way line take what gaps are left.
 pub fn Traffic.step(edit self, red_lights: [Road], blocked_exits: [Road]) -> Outcome {
   // Each car leaves only by its intended exit, and none vanishes.
   claim every car in result.departed { way_out(car.place) == car.driver.to() }
