@@ -1,4 +1,5 @@
 // The whole junction: its entrances, the traffic on the map, and the queues that reach beyond it.
+import ./backlogs { Backlog }
 import ./cars { Car, is_start, way_out }
 import ./drivers { Driver, Group, Nerve }
 import ./entrances { Entrance, Layout }
@@ -8,31 +9,17 @@ import ./traffic { Traffic, cars_of, laps_of }
 
 const block_seconds = 60
 
-type Waiting { driver: Driver, since: Size }
-
 pub type Junction {
   // Seconds since the start.
   pub readonly now: Size = 0,
   pub readonly traffic: Traffic = Traffic(),
   pub entrances: Layout = [Entrance(); 4],
-  // Beyond the map, each road has a single lane, whose queue can be of any length.
-  backlogs: [Deque<Waiting>; 4] = [Deque(), Deque(), Deque(), Deque()],
-  // How many of each nerve are in each backlog, so that a long one takes no longer to count.
-  backlog_nerves: [[Size; 3]; 4] = [[0; 3]; 4],
+  pub readonly backlogs: [Backlog; 4] = [Backlog(), Backlog(), Backlog(), Backlog()],
   // The last second in which each road's exit is blocked.
   blocked_until: [Size; 4] = [0; 4],
 }
   claim every road: Road {
-    @backlogs[Int(road)].all(waiting => waiting.driver.from == road)
-  }
-  claim every road: Road {
-    every nerve: Nerve {
-      @backlog_nerves[Int(road)][Int(nerve)]
-        == @backlogs[Int(road)].count(waiting => waiting.driver.nerve == nerve)
-    }
-  }
-  claim every road: Road {
-    @backlog_nerves[Int(road)].sum() == @backlogs[Int(road)].size
+    @backlogs[Int(road)].queue.all(waiting => waiting.driver.from == road)
   }
   // No block has more than a minute to run.
   claim every road: Road { @blocked_until[Int(road)] <= @now + 60 }
@@ -67,7 +54,7 @@ pub fn Junction.seconds_blocked(self, road: Road) -> Size {
   max(@blocked_until[Int(road)] - @now, 0)
 }
 
-pub fn Junction.backlog(self, road: Road) -> Size { @backlogs[Int(road)].size }
+pub fn Junction.backlog(self, road: Road) -> Size { @backlogs[Int(road)].queue.size }
 
 // How many cars from this road are standing still, on the map or beyond it.
 pub fn Junction.queue(self, road: Road) -> Size {
@@ -75,13 +62,17 @@ pub fn Junction.queue(self, road: Road) -> Size {
 }
 
 pub spec fn Junction.population(self) -> Int {
-  @traffic.cars.size + @backlogs[0].size + @backlogs[1].size + @backlogs[2].size + @backlogs[3].size
+  @traffic.cars.size
+    + @backlogs[0].queue.size
+    + @backlogs[1].queue.size
+    + @backlogs[2].queue.size
+    + @backlogs[3].queue.size
 }
 
 // How many times this driver is here, on the map or queuing for it on their own road.
 spec fn Junction.presence(self, driver: Driver) -> Int {
   cars_of(driver, @traffic.cars)
-    + @backlogs[Int(driver.from)].count(waiting => waiting.driver == driver)
+    + @backlogs[Int(driver.from)].queue.count(waiting => waiting.driver == driver)
 }
 
 // How many of a group are standing still, on the map or beyond it.
@@ -94,7 +85,7 @@ spec fn stopped_of(group: Group, all: [Car]) -> Int {
 }
 
 spec fn Junction.waiting_on(self, road: Road, group: Group) -> Int {
-  queue = @backlogs[Int(road)]
+  queue = @backlogs[Int(road)].queue
   match group {
     :from(other) => if other == road { queue.size } else { 0 }
     :nerve(nerve) => queue.count(waiting => waiting.driver.nerve == nerve)
@@ -126,10 +117,10 @@ pub fn Junction.start_tally(self) -> Tally {
   for done, backlog in @backlogs {
     invariant counts.is_fresh()
     invariant counts.total.carried_over.cars
-      == @traffic.cars.size + @backlogs[..done].sum(queue => queue.size)
+      == @traffic.cars.size + @backlogs[..done].sum(other => other.queue.size)
 
     spec earlier = counts.total.carried_over.cars
-    for index, waiting in backlog {
+    for index, waiting in backlog.queue {
       invariant counts.is_fresh() and counts.total.carried_over.cars == earlier + index
 
       // They've stood since the second in which they came, and that one counts too.
@@ -226,19 +217,19 @@ fn Junction.count_backlog(self, road: Road, edit counts: Tally) {
     counts.adds_standing(old counts, group, @waiting_on(road, group))
   }
 
-  queued = @backlog_nerves[Int(road)]
+  backlog = @backlogs[Int(road)]
   for index, nerve in Nerve.all {
     invariant every group: Group {
       so_far = match group {
         :from(other) if other != road => 0
-        :nerve(other) => if Int(other) < index { queued[Int(other)] } else { 0 }
-        else => queued[..index].sum()
+        :nerve(other) => if Int(other) < index { backlog.with_nerve(other) } else { 0 }
+        else => Nerve.all[..index].sum(done => backlog.with_nerve(done))
       }
 
       counts.adds_standing(old counts, group, so_far)
     }
 
-    counts.record_stopped(road, nerve, queued[index])
+    counts.record_stopped(road, nerve, backlog.with_nerve(nerve))
   }
 }
 
@@ -253,8 +244,7 @@ fn Junction.join_backlogs(edit self, arriving: [Driver]) {
       @presence(other) == (old self).presence(other) + arriving[..index].count_of(other)
     }
 
-    @backlogs[Int(driver.from)].push_back(Waiting { driver, since: @now })
-    @backlog_nerves[Int(driver.from)][Int(driver.nerve)] += 1
+    @backlogs[Int(driver.from)].join(driver, @now)
   }
 }
 
@@ -276,10 +266,9 @@ spec fn Junction.has_same_drivers_and_laps(self, other: Junction) -> Bool {
 fn Junction.admit_next(edit self, road: Road) {
   claim @has_same_drivers_and_laps(old self)
 
-  next = @backlogs[Int(road)].first() else return
+  next = @backlogs[Int(road)].queue.first() else return
   if @traffic.admit(next.driver, @start_for(next.driver), @now - next.since) {
-    @backlog_nerves[Int(road)][Int(next.driver.nerve)] -= 1
-    _ = @backlogs[Int(road)].pop_front()
+    @backlogs[Int(road)].remove_first()
   }
 }
 
