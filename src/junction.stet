@@ -1,5 +1,6 @@
 // The whole junction: its entrances, the traffic on the map, and the queues that reach beyond it.
 import ./backlogs { Backlog }
+import ./blocks { Blocks }
 import ./cars { Car, is_start, way_out }
 import ./drivers { Driver, Group, Nerve }
 import ./entrances { Entrance, Layout }
@@ -7,27 +8,22 @@ import ./roads { Lane, Place, Road }
 import ./tally { Tally }
 import ./traffic { Traffic, cars_of, laps_of }
 
-const block_seconds = 60
-
 pub type Junction {
   // Seconds since the start.
   pub readonly now: Size = 0,
   pub readonly traffic: Traffic = Traffic(),
   pub entrances: Layout = [Entrance(); 4],
   pub readonly backlogs: [Backlog; 4] = [Backlog(), Backlog(), Backlog(), Backlog()],
-  // The last second in which each road's exit is blocked.
-  blocked_until: [Size; 4] = [0; 4],
+  pub blocks: Blocks = Blocks(),
 }
   claim every road: Road {
     @backlogs[Int(road)].queue.all(waiting => waiting.driver.from == road)
   }
-  // No block has more than a minute to run.
-  claim every road: Road { @blocked_until[Int(road)] <= @now + 60 }
 
 pub fn Junction.new() -> Junction { Junction {} }
 
 pub fn Junction.of(layout: Layout) -> Junction {
-  claim every road: Road { result.seconds_blocked(road) == 0 }
+  claim every road: Road { result.blocks.seconds_left(road) == 0 }
 
   Junction { entrances: layout }
 }
@@ -43,15 +39,6 @@ pub fn Junction.is_red(self, road: Road) -> Bool {
   claim result == @is_red_at(road, @now)
 
   @entrance(road).is_red(@now)
-}
-
-pub fn Junction.block_exit(edit self, road: Road) {
-  @blocked_until[Int(road)] = @now + block_seconds
-}
-
-// For how many of the coming seconds no car may leave by this road.
-pub fn Junction.seconds_blocked(self, road: Road) -> Size {
-  max(@blocked_until[Int(road)] - @now, 0)
 }
 
 pub fn Junction.backlog(self, road: Road) -> Size { @backlogs[Int(road)].queue.size }
@@ -98,7 +85,7 @@ pub spec fn Junction.is_same_but_for_entrances(self, other: Junction) -> Bool {
 }
 
 pub spec fn Junction.is_same_but_for_blocks(self, other: Junction) -> Bool {
-  @now == other.now and identical(self, Junction { ..other, blocked_until: @blocked_until })
+  @now == other.now and identical(self, Junction { ..other, blocks: @blocks })
 }
 
 // A tally that starts now, with the drivers who are here.
@@ -145,14 +132,14 @@ pub fn Junction.step(edit self, arriving: [Driver], edit counts: Tally) -> List<
   claim every car in result { way_out(car.place) == car.driver.to() }
 
   // No car leaves the map by a blocked road, and every block gets a second nearer to its end.
-  claim every car in result { (old self).seconds_blocked(car.driver.to()) == 0 }
+  claim every car in result { (old self).blocks.seconds_left(car.driver.to()) == 0 }
   claim every road: Road {
-    @seconds_blocked(road) == max((old self).seconds_blocked(road) - 1, 0)
+    @blocks.seconds_left(road) == max((old self).blocks.seconds_left(road) - 1, 0)
   }
 
   // Nobody is kept at the edge by a block that has ended, or by another road's.
   claim every car in old @traffic.cars {
-    if car.is_at_edge() and (old self).seconds_blocked(car.driver.to()) == 0 { result.has(car) }
+    if car.is_at_edge() and (old self).blocks.seconds_left(car.driver.to()) == 0 { result.has(car) }
   }
 
   // Every extra lap is counted in its driver's rows and no others, even while they're still
@@ -181,7 +168,7 @@ pub fn Junction.step(edit self, arriving: [Driver], edit counts: Tally) -> List<
   // Nobody comes onto the map in a lane that isn't for their turn.
   claim before Traffic.admit(_, driver, start, _) { (old self).obeys_markings(driver, start) }
 
-  blocked_exits = Road.all.filter(road => @seconds_blocked(road) > 0)
+  blocked_exits = @blocks.pass_second()
   @now += 1
   outcome = @traffic.step(Road.all.filter(road => @is_red(road)), blocked_exits)
   @join_backlogs(arriving)

@@ -60,7 +60,7 @@ test "a block holds its own road's exit and the bypass that leads there, until t
   (from, blocked) = (each(Road.all), each(Road.all))
   var junction = Junction()
   if each(false, true) { junction.entrance(from).toggle_bypass() }
-  junction.block_exit(blocked)
+  junction.blocks.start(blocked)
   _ = run(edit junction, 1, platoon(1, from, :right))
 
   departures = (run(edit junction, 59).size, run(edit junction, 1).size)
@@ -69,7 +69,7 @@ test "a block holds its own road's exit and the bypass that leads there, until t
 
 test "a blocked exit holds five cars, and the sixth goes round without holding up the ring" {
   var junction = Junction()
-  junction.block_exit(:west)
+  junction.blocks.start(:west)
   _ = run(edit junction, 1, platoon(6, :north, :right) + platoon(1, :north, :ahead))
   expect run(edit junction, 59).map(car => car.driver.to()) == [:south]
   expect junction.traffic.cars.filter(car => car.is_stopped).map(car => car.place)
@@ -81,7 +81,7 @@ test "a blocked exit holds five cars, and the sixth goes round without holding u
 test "a blocked bypass backs up beyond the map, and still holds its cars once it's removed" {
   var junction = Junction()
   junction.entrance(:north).toggle_bypass()
-  junction.block_exit(:west)
+  junction.blocks.start(:west)
   _ = run(edit junction, 1, platoon(12, :north, :right))
   expect run(edit junction, 29).is_empty() and junction.backlog(:north) == 3
   expect junction.queue(:north) == 12

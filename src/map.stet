@@ -25,7 +25,7 @@ pub fn draw(edit frame: Frame, site: Junction, selected: Road, followed: Car?) {
   for road in Road.all {
     draw_lamp(edit frame, site, road)
     draw_backlog(edit frame, site, road)
-    draw_block(edit frame, road, site.seconds_blocked(road))
+    draw_block(edit frame, road, site.blocks.seconds_left(road))
   }
 
   for car in site.traffic.cars { draw_car(edit frame, car, followed?.driver == car.driver) }

@@ -118,13 +118,13 @@ test "a block's sign is beside its own exit, and covers nothing on a crowded map
   for road in Road.all {
     site.entrance(road).toggle_bypass()
     site.entrance(road).next_signal()
-    site.block_exit(road)
+    site.blocks.start(road)
   }
 
   everyone = Road.all.flat_map(road => Turn.all.map(turn => driver(road, turn)))
   _ = run(edit site, 60, List.filled_by(16_000, index => everyone[index % everyone.size]))
   bare = cells(picture(site, size: (2 * rows, rows)))
-  site.block_exit(blocked)
+  site.blocks.start(blocked)
 
   (exit_column, exit_row) = Projection(2 * rows, rows).locate(center_of(:exit(blocked, 3)))
   var sign = ""
@@ -175,7 +175,7 @@ test "no trail hides any part of a count, a lamp or a block's sign, at any scale
   for road in Road.all {
     if has_bypasses { site.entrance(road).toggle_bypass() }
     site.entrance(road).next_signal()
-    site.block_exit(road)
+    site.blocks.start(road)
   }
 
   _ = run(edit site, 1, Road.all.flat_map(road => List.filled(waiting + 1, driver(road, :right))))

@@ -92,15 +92,15 @@ pub fn Study.apply(edit self, change: Change) {
 // A block isn't a change, so the table keeps counting.
 pub fn Study.block_exit(edit self, road: Road) {
   claim every other: Road {
-    @junction.seconds_blocked(other)
-      == if other == road { 60 } else { (old @junction).seconds_blocked(other) }
+    @junction.blocks.seconds_left(other)
+      == if other == road { 60 } else { (old @junction).blocks.seconds_left(other) }
   }
 
   // It leaves alone the cars, the layout, the table, the graphs and the drivers still to come.
   claim @junction.is_same_but_for_blocks(old @junction)
   claim identical(self, Study { ..old self, junction: @junction })
 
-  @junction.block_exit(road)
+  @junction.blocks.start(road)
 }
 
 // Empties the roads, and sends the same drivers again from the start.

@@ -71,7 +71,7 @@ test "a driver on the way out is waiting to leave just while they stand still" {
   (has_bypass, moving) = each((false, "leaving"), (true, "on the bypass"))
   var site = Junction(), story = List<Text>()
   if has_bypass { site.entrance(:west).toggle_bypass() }
-  site.block_exit(:south)
+  site.blocks.start(:south)
   _ = run(edit site, 1, [1, 2].map(number => Driver { ..bold, number, turn: :right }))
   while site.traffic.cars.last() is some(car) {
     story.push(Followed { car }.activity(site))
