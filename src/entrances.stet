@@ -1,6 +1,8 @@
 // What the student can change at an entrance, and which lane a driver picks as a result.
+import ./cars { is_start }
 import ./drivers { Driver }
-import ./roads { Lane, Turn }
+import ./roads { Lane, Place, Turn }
+import ./traffic { Traffic }
 
 // The lanes that carry a turn's arrow. There's no "neither", so no repainting can strand a driver.
 pub type Marking = inner | outer | both
@@ -65,8 +67,25 @@ pub fn Entrance.is_red(self, now: Size) -> Bool {
   now % signal_cycle < @red_seconds
 }
 
+pub spec fn obeys_markings(entrance: Entrance, driver: Driver, start: Place) -> Bool {
+  (start is :bypass(_, _)) == (entrance.has_bypass and driver.turn is :right)
+    and if start is :approach(_, lane, _) { entrance.has_arrow(lane, driver.turn) }
+}
+
+// The cell on which a driver who uses this entrance wants to come onto the map.
+pub fn Entrance.start_for(self, driver: Driver, others: Traffic) -> Place {
+  claim is_start(driver, result)
+  claim obeys_markings(self, driver, result)
+
+  road = driver.from
+  if @has_bypass and driver.turn is :right { return :bypass(road, 0) }
+
+  lane = @lane_for(driver, others.cars_in(road, :inner), others.cars_in(road, :outer))
+  :approach(road, lane, 0)
+}
+
 // The queues are how many cars the driver can see in each lane.
-pub fn Entrance.lane_for(self, driver: Driver, inner_queue: Size, outer_queue: Size) -> Lane {
+fn Entrance.lane_for(self, driver: Driver, inner_queue: Size, outer_queue: Size) -> Lane {
   // Drivers obey the arrows.
   claim @has_arrow(result, driver.turn)
 

@@ -1,10 +1,10 @@
 // The whole junction: its entrances, the traffic on the map, and the queues that reach beyond it.
 import ./backlogs { Backlog }
 import ./blocks { Blocks }
-import ./cars { Car, is_start, way_out }
+import ./cars { Car, way_out }
 import ./drivers { Driver, Group, Nerve }
-import ./entrances { Entrance, Layout }
-import ./roads { Lane, Place, Road }
+import ./entrances { Entrance, Layout, obeys_markings }
+import ./roads { Road }
 import ./tally { Tally }
 import ./traffic { Traffic, cars_of, laps_of }
 
@@ -166,7 +166,9 @@ pub fn Junction.step(edit self, arriving: [Driver], edit counts: Tally) -> List<
   }
 
   // Nobody comes onto the map in a lane that isn't for their turn.
-  claim before Traffic.admit(_, driver, start, _) { (old self).obeys_markings(driver, start) }
+  claim before Traffic.admit(_, driver, start, _) {
+    obeys_markings(old @entrances[Int(driver.from)], driver, start)
+  }
 
   blocked_exits = @blocks.pass_second()
   @now += 1
@@ -254,30 +256,6 @@ fn Junction.admit_next(edit self, road: Road) {
   claim @has_same_drivers_and_laps(old self)
 
   next = @backlogs[Int(road)].queue.first() else return
-  if @traffic.admit(next.driver, @start_for(next.driver), @now - next.since) {
-    @backlogs[Int(road)].remove_first()
-  }
-}
-
-spec fn Junction.obeys_markings(self, driver: Driver, start: Place) -> Bool {
-  entrance = @entrances[Int(driver.from)]
-  (start is :bypass(_, _)) == (entrance.has_bypass and driver.turn is :right)
-    and if start is :approach(_, lane, _) { entrance.has_arrow(lane, driver.turn) }
-}
-
-fn Junction.start_for(self, driver: Driver) -> Place {
-  claim is_start(driver, result)
-  claim @obeys_markings(driver, result)
-
-  road = driver.from
-  if @entrance(road).has_bypass and driver.turn is :right { return :bypass(road, 0) }
-
-  lane = @entrance(road).lane_for(driver, @cars_in(road, :inner), @cars_in(road, :outer))
-  :approach(road, lane, 0)
-}
-
-fn Junction.cars_in(self, road: Road, lane: Lane) -> Size {
-  @traffic.cars.count(car => {
-    car.place is :approach(its_road, its_lane, _) and its_road == road and its_lane == lane
-  })
+  start = @entrance(road).start_for(next.driver, @traffic)
+  if @traffic.admit(next.driver, start, @now - next.since) { @backlogs[Int(road)].remove_first() }
 }

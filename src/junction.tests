@@ -1,5 +1,5 @@
 import ./driving { run }
-import ./roads { Turn }
+import ./roads { Lane, Place, Turn }
 
 fn platoon(count: Size, from: Road, turn: Turn) -> List<Driver> {
   List.filled_by(count, number => Driver { number, from, turn, nerve: :bold, gap: 1 })

@@ -58,6 +58,13 @@ pub fn Traffic.new() -> Traffic { Traffic {} }
 
 pub fn Traffic.is_free(self, place: Place) -> Bool { @cars.all(car => car.place != place) }
 
+// How many cars are in one lane of a road's entrance.
+pub fn Traffic.cars_in(self, road: Road, lane: Lane) -> Size {
+  @cars.count(car => {
+    car.place is :approach(its_road, its_lane, _) and its_road == road and its_lane == lane
+  })
+}
+
 // Puts a driver on the first cell of a lane. Returns false if there's a car there.
 pub fn Traffic.admit(edit self, driver: Driver, place: Place, seconds_stopped: Size) -> Bool {
   proved require is_start(driver, place)
