@@ -2,13 +2,12 @@
 import ./cars { Car }
 import ./drivers { Driver }
 import ./junction { Junction }
-import ./tally { Tally }
 
 // The drivers all come in the first second. Returns the cars that left.
 pub fn run(edit site: Junction, seconds: Size, arriving: [Driver] = []) -> List<Car> {
-  var unread = Tally(), departed = List<Car>()
+  var departed = List<Car>()
   for second in 0..seconds {
-    departed.append(site.step(if second == 0 { arriving } else { [] }, edit unread))
+    departed.append(site.step(if second == 0 { arriving } else { [] }).departed)
   }
 
   departed

@@ -1,12 +1,11 @@
 // The whole junction: its entrances, the traffic on the map, and the queues that reach beyond it.
 import ./backlogs { Backlog }
 import ./blocks { Blocks }
-import ./cars { Car, way_out }
-import ./drivers { Driver, Group, Nerve }
+import ./cars { way_out }
+import ./drivers { Driver, Group }
 import ./entrances { Entrance, Layout, obeys_markings }
 import ./roads { Road }
-import ./tally { Tally }
-import ./traffic { Traffic, cars_of, laps_of }
+import ./traffic { Outcome, Traffic, cars_of, laps_of }
 
 pub type Junction {
   // Seconds since the start.
@@ -62,24 +61,6 @@ spec fn Junction.presence(self, driver: Driver) -> Int {
     + @backlogs[Int(driver.from)].queue.count(waiting => waiting.driver == driver)
 }
 
-// How many of a group are standing still, on the map or beyond it.
-spec fn Junction.standing(self, group: Group) -> Int {
-  stopped_of(group, @traffic.cars) + Road.all.sum(road => @waiting_on(road, group))
-}
-
-spec fn stopped_of(group: Group, all: [Car]) -> Int {
-  all.count(car => car.is_stopped and group.has(car.driver))
-}
-
-spec fn Junction.waiting_on(self, road: Road, group: Group) -> Int {
-  queue = @backlogs[Int(road)].queue
-  match group {
-    :from(other) => if other == road { queue.size } else { 0 }
-    :nerve(nerve) => queue.count(waiting => waiting.driver.nerve == nerve)
-    :everyone => queue.size
-  }
-}
-
 pub spec fn Junction.is_same_but_for_entrances(self, other: Junction) -> Bool {
   identical(self, Junction { ..other, entrances: @entrances })
 }
@@ -88,74 +69,36 @@ pub spec fn Junction.is_same_but_for_blocks(self, other: Junction) -> Bool {
   @now == other.now and identical(self, Junction { ..other, blocks: @blocks })
 }
 
-// A tally that starts now, with the drivers who are here.
-pub fn Junction.start_tally(self) -> Tally {
-  claim result.is_fresh() and result.total.carried_over.cars == @population()
-  claim if @population() == 0 { result == Tally() }
-
-  var counts = Tally()
-  for index, car in @traffic.cars {
-    invariant counts.is_fresh() and counts.total.carried_over.cars == index
-    invariant if @population() == 0 { counts == Tally() }
-
-    counts.carry_over(car.driver, car.delay())
-  }
-
-  for done, backlog in @backlogs {
-    invariant counts.is_fresh()
-    invariant counts.total.carried_over.cars
-      == @traffic.cars.size + @backlogs[..done].sum(other => other.queue.size)
-
-    spec earlier = counts.total.carried_over.cars
-    for index, waiting in backlog.queue {
-      invariant counts.is_fresh() and counts.total.carried_over.cars == earlier + index
-
-      // They've stood since the second in which they came, and that one counts too.
-      counts.carry_over(waiting.driver, @now - waiting.since + 1)
-    }
-  }
-
-  counts
-}
-
-// Runs one second, and returns the cars that left in it.
-pub fn Junction.step(edit self, arriving: [Driver], edit counts: Tally) -> List<Car> {
+// Runs one second.
+pub fn Junction.step(edit self, arriving: [Driver]) -> Outcome {
   // No car vanishes, and none appears from nowhere.
-  claim @population() + result.size == (old self).population() + arriving.size
+  claim @population() + result.departed.size == (old self).population() + arriving.size
 
   // Nor does one driver take another's place. Each stays until they leave by their intended exit.
   claim every driver: Driver {
-    @presence(driver) + cars_of(driver, result)
+    @presence(driver) + cars_of(driver, result.departed)
       == (old self).presence(driver) + arriving.count_of(driver)
   }
 
-  claim every car in result { way_out(car.place) == car.driver.to() }
+  claim every car in result.departed { way_out(car.place) == car.driver.to() }
 
   // No car leaves the map by a blocked road, and every block gets a second nearer to its end.
-  claim every car in result { (old self).blocks.seconds_left(car.driver.to()) == 0 }
+  claim every car in result.departed { (old self).blocks.seconds_left(car.driver.to()) == 0 }
   claim every road: Road {
     @blocks.seconds_left(road) == max((old self).blocks.seconds_left(road) - 1, 0)
   }
 
   // Nobody is kept at the edge by a block that has ended, or by another road's.
   claim every car in old @traffic.cars {
-    if car.is_at_edge() and (old self).blocks.seconds_left(car.driver.to()) == 0 { result.has(car) }
+    if car.is_at_edge() and (old self).blocks.seconds_left(car.driver.to()) == 0 {
+      result.departed.has(car)
+    }
   }
 
-  // Every extra lap is counted in its driver's rows and no others, even while they're still
-  // circling.
+  // Every lap that begins is reported, with its own driver.
   claim every group: Group {
-    counts.of_group(group).extra_laps - (old counts).of_group(group).extra_laps
-      == laps_of(group, @traffic.cars) + laps_of(group, result) - laps_of(group, old @traffic.cars)
-  }
-
-  // So is each driver who comes, leaves or stands still.
-  claim every group: Group {
-    (was, row) = ((old counts).of_group(group), counts.of_group(group))
-    row.arrivals == was.arrivals + group.count_in(arriving)
-      and row.departures == was.departures + result.count(car => group.has(car.driver))
-      and row.seconds_stopped == was.seconds_stopped + @standing(group)
-      and row.carried_over == was.carried_over
+    laps_of(group, @traffic.cars) + laps_of(group, result.departed)
+      == laps_of(group, old @traffic.cars) + group.count_in(result.missed_exit)
   }
 
   // The roads that are held are just those whose own light is red in this second.
@@ -175,51 +118,7 @@ pub fn Junction.step(edit self, arriving: [Driver], edit counts: Tally) -> List<
   outcome = @traffic.step(Road.all.filter(road => @is_red(road)), blocked_exits)
   @join_backlogs(arriving)
   @admit_from_backlogs()
-  counts.record(arriving, outcome)
-  @count_stopped(edit counts)
-  outcome.departed
-}
-
-fn Junction.count_stopped(self, edit counts: Tally) {
-  claim every group: Group { counts.adds_standing(old counts, group, @standing(group)) }
-
-  for index, car in @traffic.cars {
-    invariant every group: Group {
-      counts.adds_standing(old counts, group, stopped_of(group, @traffic.cars[..index]))
-    }
-
-    if car.is_stopped { counts.record_stopped(car.driver.from, car.driver.nerve, 1) }
-  }
-
-  spec earlier = counts
-  for index, road in Road.all {
-    invariant every group: Group {
-      counts.adds_standing(earlier, group, Road.all[..index].sum(done => @waiting_on(done, group)))
-    }
-
-    @count_backlog(road, edit counts)
-  }
-}
-
-fn Junction.count_backlog(self, road: Road, edit counts: Tally) {
-  claim every group: Group {
-    counts.adds_standing(old counts, group, @waiting_on(road, group))
-  }
-
-  backlog = @backlogs[Int(road)]
-  for index, nerve in Nerve.all {
-    invariant every group: Group {
-      so_far = match group {
-        :from(other) if other != road => 0
-        :nerve(other) => if Int(other) < index { backlog.with_nerve(other) } else { 0 }
-        else => Nerve.all[..index].sum(done => backlog.with_nerve(done))
-      }
-
-      counts.adds_standing(old counts, group, so_far)
-    }
-
-    counts.record_stopped(road, nerve, backlog.with_nerve(nerve))
-  }
+  outcome
 }
 
 fn Junction.join_backlogs(edit self, arriving: [Driver]) {

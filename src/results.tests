@@ -84,7 +84,7 @@ test "the table shows the counts, and a change moves its rates to the columns fo
   expect figures(screen, "All")
     == ["{counts.departures}", delay, "-", "{counts.extra_laps}", rate, "-"]
 
-  carried = "{desk.app.study.junction.start_tally().total.delay_per_car() else -1}"
+  carried = "{Tally.starting_at(desk.app.study.junction).total.delay_per_car() else -1}"
   expect figures(desk.press("b"), "All") == ["0", carried, delay, "0", "-", rate]
 }
 

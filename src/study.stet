@@ -4,8 +4,10 @@ import ./entrances { Layout }
 import ./history { History }
 import ./junction { Junction }
 import ./roads { Road, Turn }
-import ./tally { Tally }
+import ./tally { Tally, standing }
+import ./traffic { laps_of }
 import ./trails { Followed }
+import ./drivers { Group }
 
 pub type Change =
   | repaint(Road, Turn)
@@ -131,7 +133,7 @@ spec fn Study.begins_period_after(self, earlier: Study) -> Bool {
 fn Study.begin_period(edit self) {
   claim @begins_period_after(old self)
 
-  ended = replace(edit @current, Period { tally: @junction.start_tally() })
+  ended = replace(edit @current, Period { tally: Tally.starting_at(@junction) })
   if ended.seconds >= shortest_period { @previous = ended }
 }
 
@@ -157,13 +159,30 @@ fn Study.step(edit self) {
     identical(source, old @arrivals) and flows == old @demand
   }
 
-  claim before Junction.step(_, drivers, _) { Arrivals.next_second returned drivers }
+  claim before Junction.step(_, drivers) { Arrivals.next_second returned drivers }
+
+  // Every extra lap is counted in its driver's rows and no others, even while they're still
+  // circling. So is each driver who comes, leaves or stands still.
+  claim Junction.step.calls.size == 1
+  claim every Junction.step(_, came) returned second {
+    every group: Group {
+      (was, row) = ((old @current.tally).of_group(group), @current.tally.of_group(group))
+      departed = second.departed
+      laps = laps_of(group, @junction.traffic.cars) + laps_of(group, departed)
+      row.extra_laps == was.extra_laps + laps - laps_of(group, old @junction.traffic.cars)
+        and row.arrivals == was.arrivals + group.count_in(came)
+        and row.departures == was.departures + departed.count(car => group.has(car.driver))
+        and row.seconds_stopped == was.seconds_stopped + standing(@junction, group)
+        and row.carried_over == was.carried_over
+    }
+  }
 
   arriving = @arrivals.next_second(@demand)
-  departed = @junction.step(arriving, edit @current.tally)
+  outcome = @junction.step(arriving)
+  @current.tally.record_second(@junction, arriving, outcome)
   spec was = (old @current.tally).of_group(:everyone)
   prove @current.tally.of_group(:everyone).arrivals == was.arrivals + arriving.size
-  prove @current.tally.of_group(:everyone).departures == was.departures + departed.size
+  prove @current.tally.of_group(:everyone).departures == was.departures + outcome.departed.size
 
   @current.seconds += 1
   @history.record_second(road => @junction.queue(road))

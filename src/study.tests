@@ -34,7 +34,7 @@ test "several quick changes are compared with the period before the first" {
   experiment.run(119)
   experiment.apply(:signal(:south))
   expect experiment.previous == first
-    and experiment.current == Period { tally: experiment.junction.start_tally() }
+    and experiment.current == Period { tally: Tally.starting_at(experiment.junction) }
 }
 
 test "a restart keeps the markings, and brings the same drivers" {

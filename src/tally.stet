@@ -1,6 +1,8 @@
 // Counts delays and extra laps, by road and by nerve. They're counted as they happen and not when a
 // trip ends, or the drivers who are worst off, and never get out, would be missing.
+import ./cars { Car }
 import ./drivers { Driver, Group, Nerve }
+import ./junction { Junction }
 import ./roads { Road, ring_cells }
 import ./traffic { Outcome }
 
@@ -84,7 +86,58 @@ pub spec fn Tally.is_fresh(self) -> Bool {
   }
 }
 
-pub fn Tally.record(edit self, arriving: [Driver], outcome: Outcome) {
+// A tally that starts now, with the drivers who are at the junction.
+pub fn Tally.starting_at(site: Junction) -> Tally {
+  claim result.is_fresh() and result.total.carried_over.cars == site.population()
+  claim if site.population() == 0 { result == Tally() }
+
+  var tally = Tally()
+  for index, car in site.traffic.cars {
+    invariant tally.is_fresh() and tally.total.carried_over.cars == index
+    invariant if site.population() == 0 { tally == Tally() }
+
+    tally.carry_over(car.driver, car.delay())
+  }
+
+  for done, backlog in site.backlogs {
+    invariant tally.is_fresh()
+    invariant tally.total.carried_over.cars
+      == site.traffic.cars.size + site.backlogs[..done].sum(other => other.queue.size)
+
+    spec earlier = tally.total.carried_over.cars
+    for index, waiting in backlog.queue {
+      invariant tally.is_fresh() and tally.total.carried_over.cars == earlier + index
+
+      // They've stood since the second in which they came, and that one counts too.
+      tally.carry_over(waiting.driver, site.now - waiting.since + 1)
+    }
+  }
+
+  tally
+}
+
+fn Tally.carry_over(edit self, driver: Driver, delay: Size) {
+  @add(driver.from, driver.nerve, Counts { carried_over: Carried { cars: 1, delay } })
+}
+
+// Counts the second that the junction has just run.
+pub fn Tally.record_second(edit self, site: Junction, arriving: [Driver], outcome: Outcome) {
+  // Each driver who comes, leaves, begins a lap or stands still is counted in their own rows, and
+  // no others.
+  claim every group: Group {
+    (was, row) = ((old self).of_group(group), @of_group(group))
+    row.arrivals == was.arrivals + group.count_in(arriving)
+      and row.departures == was.departures + outcome.departed.count(car => group.has(car.driver))
+      and row.extra_laps == was.extra_laps + group.count_in(outcome.missed_exit)
+      and row.seconds_stopped == was.seconds_stopped + standing(site, group)
+      and row.carried_over == was.carried_over
+  }
+
+  @record_trips(arriving, outcome)
+  @record_standing(site)
+}
+
+fn Tally.record_trips(edit self, arriving: [Driver], outcome: Outcome) {
   claim every group: Group {
     (was, now) = ((old self).of_group(group), @of_group(group))
     now.arrivals == was.arrivals + group.count_in(arriving)
@@ -102,20 +155,73 @@ pub fn Tally.record(edit self, arriving: [Driver], outcome: Outcome) {
   for driver in outcome.missed_exit { @add(driver.from, driver.nerve, Counts { extra_laps: 1 }) }
 }
 
+// How many of a group are standing still, on the map or beyond it.
+pub spec fn standing(site: Junction, group: Group) -> Int {
+  stopped_of(group, site.traffic.cars) + Road.all.sum(road => waiting_on(site, road, group))
+}
+
+spec fn stopped_of(group: Group, all: [Car]) -> Int {
+  all.count(car => car.is_stopped and group.has(car.driver))
+}
+
+spec fn waiting_on(site: Junction, road: Road, group: Group) -> Int {
+  queue = site.backlogs[Int(road)].queue
+  match group {
+    :from(other) => if other == road { queue.size } else { 0 }
+    :nerve(nerve) => queue.count(waiting => waiting.driver.nerve == nerve)
+    :everyone => queue.size
+  }
+}
+
 // Whether a row differs from an earlier tally's by just this much standing still.
-pub spec fn Tally.adds_standing(self, earlier: Tally, group: Group, seconds: Int) -> Bool {
+spec fn Tally.adds_standing(self, earlier: Tally, group: Group, seconds: Int) -> Bool {
   (was, row) = (earlier.of_group(group), @of_group(group))
   row.seconds_stopped == was.seconds_stopped + seconds
     and row == Counts { ..was, seconds_stopped: row.seconds_stopped }
 }
 
-// Records that this many cars have stood still for a second.
-pub fn Tally.record_stopped(edit self, from: Road, nerve: Nerve, cars: Size) {
-  @add(from, nerve, Counts { seconds_stopped: cars })
+fn Tally.record_standing(edit self, site: Junction) {
+  claim every group: Group { @adds_standing(old self, group, standing(site, group)) }
+
+  for index, car in site.traffic.cars {
+    invariant every group: Group {
+      @adds_standing(old self, group, stopped_of(group, site.traffic.cars[..index]))
+    }
+
+    if car.is_stopped {
+      @add(car.driver.from, car.driver.nerve, Counts { seconds_stopped: 1 })
+    }
+  }
+
+  spec earlier = self
+  for index, road in Road.all {
+    invariant every group: Group {
+      @adds_standing(earlier, group, Road.all[..index].sum(done => waiting_on(site, done, group)))
+    }
+
+    @record_backlog(site, road)
+  }
 }
 
-pub fn Tally.carry_over(edit self, driver: Driver, delay: Size) {
-  @add(driver.from, driver.nerve, Counts { carried_over: Carried { cars: 1, delay } })
+fn Tally.record_backlog(edit self, site: Junction, road: Road) {
+  claim every group: Group {
+    @adds_standing(old self, group, waiting_on(site, road, group))
+  }
+
+  backlog = site.backlogs[Int(road)]
+  for index, nerve in Nerve.all {
+    invariant every group: Group {
+      so_far = match group {
+        :from(other) if other != road => 0
+        :nerve(other) => if Int(other) < index { backlog.with_nerve(other) } else { 0 }
+        else => Nerve.all[..index].sum(done => backlog.with_nerve(done))
+      }
+
+      @adds_standing(old self, group, so_far)
+    }
+
+    @add(road, nerve, Counts { seconds_stopped: backlog.with_nerve(nerve) })
+  }
 }
 
 fn Tally.add(edit self, from: Road, nerve: Nerve, more: Counts) {
