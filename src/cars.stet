@@ -1,25 +1,21 @@
 // One car's way through the junction, and the record of its trip. Other cars don't come into it.
 import ./drivers { Driver }
-import ./roads { Place, RingCell, Road, bypass_cells, distance, ring_cells, road_cells }
+import ./roads { Lane, Place, RingCell, Road, bypass_cells, distance, ring_cells, road_cells }
 
 // A driver on the inner lane tries to move out once past the exit before their own.
 const weaving_cells = ring_cells / 4
 
-const longest_trail = 3 * ring_cells
-
 pub type Car {
   pub readonly driver: Driver,
   pub readonly place: Place,
-  // The cells that it has left, oldest first. Extra laps after the first cover no new ground, so
-  // they're left out.
-  pub readonly trail: List<Place> = [],
-  // How far it has driven round the outer lane since it first found no room on its exit. There's
-  // only one way to go, so the trail doesn't list those cells.
-  detour_distance: Size = 0,
   pub readonly is_stopped: Bool = false,
   pub readonly seconds_stopped: Size,
   pub readonly ring_distance: Size = 0,
   pub readonly extra_laps: Size = 0,
+  // Whether it came by the entrance's inner lane, and how much of `ring_distance` it drove before
+  // it moved out. No car moves back in, so that's enough to retrace its trail.
+  took_inner_lane: Bool,
+  inner_distance: Size = 0,
 }
   // The rules about gaps and red lights are proved for calls of `move_to`, so nothing else moves
   // it.
@@ -34,19 +30,6 @@ pub type Car {
       @ring_distance + distance(cell, @driver.to().exit_cell) == way_round(@driver, @extra_laps)
     :exit(_, _) => @ring_distance == way_round(@driver, @extra_laps)
   }
-  // However long a car circles, its trail is quick to copy and to draw.
-  claim @trail.size <= longest_trail
-  // That's because it always has room for the rest of the way out.
-  claim match @place {
-    :approach(_, _, cell) => @trail.size <= cell
-    :bypass(_, cell) => @trail.size <= cell
-    :ring(:inner, _) => @trail.size <= road_cells + min(@ring_distance, 2 * ring_cells)
-    :ring(:outer, _) if @detour_distance > 0 => @trail.size + road_cells <= longest_trail
-    :ring(:outer, cell) =>
-      @trail.size + distance(cell, @driver.to().exit_cell) + road_cells < longest_trail
-    :exit(_, cell) => @trail.size + road_cells - 1 - cell <= longest_trail
-  }
-  claim if @detour_distance > 0 { @place is :ring(:outer, _) | :exit(_, _) }
 
 // The road that a car in this place can no longer avoid leaving by.
 pub spec fn way_out(place: Place) -> Road? {
@@ -90,7 +73,7 @@ spec fn adjoins(place: Place, next: Place) -> Bool {
 pub fn Car.new(driver: Driver, place: Place, seconds_stopped: Size) -> Car {
   proved require is_start(driver, place)
 
-  Car { driver, place, seconds_stopped }
+  Car { driver, place, seconds_stopped, took_inner_lane: place is :approach(_, :inner, _) }
 }
 
 // The next cell if the car keeps to its lane. It's none at the give-way line and the map's edge.
@@ -163,16 +146,12 @@ pub fn Car.move_to(edit self, target: Place) {
     else => 0
   }
 
-  is_retracing = @extra_laps >= 2 and target is :ring(:inner, _)
-  is_turned_away = @cell_past_exit() == target
-  is_on_detour = @detour_distance > 0 and target is :ring(:outer, _)
-  if @place is :ring(_, from) and target is :ring(_, to) and from != to {
+  if @place is :ring(lane, from) and target is :ring(_, to) and from != to {
     if @cells_to_exit(from) == 0 { @extra_laps += 1 }
     @ring_distance += 1
+    if lane is :inner { @inner_distance += 1 }
   }
 
-  if is_turned_away or is_on_detour { @detour_distance += 1 }
-  if not is_retracing and not is_on_detour { @trail.push(@place) }
   @place = target
   @is_stopped = false
 }
@@ -182,13 +161,56 @@ pub fn Car.wait(edit self) {
   @seconds_stopped += 1
 }
 
-// The cells of the outer lane that it has reached since it first found no room on its exit.
-pub fn Car.detour(self) -> List<Place> {
-  first = @driver.to().exit_cell + 1
-  List.filled_by(min(@detour_distance, ring_cells), past => {
-    Place.ring(:outer, (first + past) % ring_cells)
+// The seconds that it has lost so far, compared with having the junction to itself.
+pub fn Car.delay(self) -> Int { @seconds_stopped + @extra_laps * ring_cells }
+
+// A cell of a trail, and whether the driver had already missed their exit when they were last on
+// it.
+pub data Visit { place: Place, has_missed_exit: Bool = false }
+
+// Every cell that the car has been on, in the order of its latest visits, so its own comes last.
+pub fn Car.trail(self) -> List<Visit> {
+  // However long a car circles, its trail is quick to draw.
+  claim result.size <= 58
+
+  match @place {
+    :approach(_, _, cell) => @entrance_trail(cell + 1)
+    :ring(_, _) => @entrance_trail(road_cells) + @ring_trail()
+    :exit(_, cell) => @entrance_trail(road_cells) + @ring_trail() + @exit_trail(cell + 1)
+    :bypass(road, last) => List.filled_by(last + 1, cell => Visit { place: :bypass(road, cell) })
+  }
+}
+
+fn Car.entrance_trail(self, cells: Size) -> List<Visit> {
+  lane: Lane = if @took_inner_lane { :inner } else { :outer }
+  List.filled_by(cells, cell => Visit { place: :approach(@driver.from, lane, cell) })
+}
+
+fn Car.ring_trail(self) -> List<Visit> {
+  var visits = List<Visit>()
+  if @took_inner_lane { visits += @lane_trail(:inner, 0, @inner_distance) }
+  if @place is not :ring(:inner, _) {
+    visits += @lane_trail(:outer, @inner_distance, @ring_distance)
+  }
+
+  visits
+}
+
+// The car was on this lane from one `ring_distance` to another. Its last lap covers any before it.
+fn Car.lane_trail(self, lane: Lane, from: Size, to: Size) -> List<Visit> {
+  entry = @driver.from.entry_cell
+  first = max(from, to + 1 - ring_cells)
+  List.filled_by(to + 1 - first, index => {
+    driven = first + index
+    Visit {
+      place: :ring(lane, (entry + driven) % ring_cells),
+      has_missed_exit: driven > @cells_to_exit(entry),
+    }
   })
 }
 
-// The seconds that it has lost so far, compared with having the junction to itself.
-pub fn Car.delay(self) -> Int { @seconds_stopped + @extra_laps * ring_cells }
+fn Car.exit_trail(self, cells: Size) -> List<Visit> {
+  List.filled_by(cells, cell => {
+    Visit { place: :exit(@driver.to(), cell), has_missed_exit: @extra_laps > 0 }
+  })
+}

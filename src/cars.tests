@@ -8,6 +8,8 @@ fn car_on_ring(from: Road, turn: Turn, lane: Lane) -> Car {
   car
 }
 
+fn Car.places(self) -> List<Place> { @trail().map(visit => visit.place) }
+
 test "the outer lane leads to the driver's exit" {
   var car = car_on_ring(each(Road.all), each(Turn.all), :outer)
   drive_to_edge(edit car)
@@ -32,11 +34,11 @@ test "a driver wants the outer lane only after the exit before their own" {
   expect car.wanted_cell() == :ring(:outer, 12)
 }
 
-test "the trail has each cell that the car has left, however long it stood there" {
+test "the trail has each cell that the car has been on, however long it stood there" {
   var car = car_on_ring(:north, :left, :outer)
   car.wait()
   drive(edit car, 1)
-  expect car.trail[4..] == [:approach(:north, :outer, 4), :ring(:outer, 1)]
+  expect car.places()[4..] == [:approach(:north, :outer, 4), :ring(:outer, 1), :ring(:outer, 2)]
   expect car.delay() == 1 and not car.is_stopped
 }
 
@@ -45,9 +47,9 @@ test "the trail of a car that keeps circling stops growing, and still leads out"
   drive(edit car, 16 + 24 * 1000)
   car.move_to(car.wanted_cell() else panic("it isn't at its exit"))
   drive_to_edge(edit car)
-  expect car.extra_laps == 1000 and car.trail.size < 100
-  expect car.trail[22..46] == List.filled_by(24, past => Place.ring(:inner, (18 + past) % 24))
-  expect car.trail.last_items(6)[..3] == [:ring(:inner, 17), :ring(:outer, 17), :exit(:east, 0)]
+  expect car.extra_laps == 1000 and car.trail().size == 35
+  expect car.places()[5..29] == List.filled_by(24, past => Place.ring(:inner, (18 + past) % 24))
+  expect car.places().last_items(7)[..3] == [:ring(:inner, 17), :ring(:outer, 17), :exit(:east, 0)]
 }
 
 test "each time that a car passes its exit on the outer lane is a lap, and its trail stays short" {
@@ -62,6 +64,41 @@ test "each time that a car passes its exit on the outer lane is a lap, and its t
   drive_to_edge(edit car)
   drive_to_edge(edit direct)
   expect car.extra_laps == laps and car.delay() == 24 * laps
-  expect car.place == direct.place and car.trail.size == direct.trail.size + 1
-  expect car.detour().size == 24 and direct.detour().is_empty()
+  expect car.place == direct.place
+  expect car.trail().size == 5 + 24 + 5 and direct.trail().size == 5 + 11 + 5
+}
+
+// A plain model of a trail, which notes each cell as the car reaches it.
+fn note_visit(edit log: List<Visit>, car: Car) {
+  log.retain(visit => visit.place != car.place)
+  log.push(Visit { place: car.place, has_missed_exit: car.extra_laps > 0 })
+}
+
+test "at every cell of any way through, the trail is just where the car has been" {
+  driver = Driver { number: 1, from: each(Road.all), turn: each(Turn.all), nerve: :bold, gap: 1 }
+  takes_bypass = driver.turn is :right and each(false, true)
+  start: Place = if takes_bypass {
+    :bypass(driver.from, 0)
+  } else {
+    :approach(driver.from, each(Lane.all), 0)
+  }
+
+  // A driver has up to six tries to move out on each lap, and then one to turn off.
+  var gaps_to_miss = if start is :approach(_, :inner, _) { each(0..20) } else { 0 }
+  var exits_to_miss = each(0..3), car = Car(driver, start, 0), log = List<Visit>()
+  loop {
+    note_visit(edit log, car)
+    expect car.trail() == log
+    if car.is_at_edge() { break }
+
+    if car.place is :ring(_, _) and car.wanted_cell() is some(outer) {
+      if gaps_to_miss == 0 { car.move_to(outer) } else { drive(edit car, 1) }
+      gaps_to_miss -= 1
+    } else if exits_to_miss > 0 and car.cell_past_exit() is some(past) {
+      car.move_to(past)
+      exits_to_miss -= 1
+    } else {
+      drive(edit car, 1)
+    }
+  }
 }

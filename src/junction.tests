@@ -18,7 +18,8 @@ test "a car that's already in a lane keeps it when the arrows change" {
   _ = run(edit junction, 1, platoon(2, :north, :left))
   junction.entrance(:north).repaint(:left)
   junction.entrance(:north).repaint(:left)
-  starts = run(edit junction, 80).sorted_by(car => car.driver.number).map(car => car.trail[0])
+  starts =
+    run(edit junction, 80).sorted_by(car => car.driver.number).map(car => car.trail()[0].place)
   expect starts == [:approach(:north, :inner, 0), :approach(:north, :outer, 0)]
 }
 

@@ -1,6 +1,6 @@
 // Draws the junction from above.
 import extra/tui { Color, Frame, Style }
-import ./cars { Car }
+import ./cars { Car, Visit }
 import ./drivers { Nerve }
 import ./junction { Junction }
 import ./palette
@@ -127,15 +127,8 @@ fn draw_legend(edit frame: Frame) {
 
 // The trail changes color where the driver first missed their exit.
 fn draw_trail(edit frame: Frame, car: Car, selected: Road) {
-  var color = palette.trail
-  for place in car.trail + car.detour() + [car.place] {
-    has_missed_exit = match place {
-      :ring(_, cell) => cell == (car.driver.to().exit_cell + 1) % ring_cells
-      :exit(_, _) => car.extra_laps > 0
-      :approach(_, _, _) | :bypass(_, _) => false
-    }
-
-    if has_missed_exit { color = palette.lapped_trail }
+  for Visit { place, has_missed_exit } in car.trail() {
+    color = if has_missed_exit { palette.lapped_trail } else { palette.trail }
     background = match place {
       :approach(road, _, _) | :bypass(road, _) => entrance_color(road, selected)
       :ring(_, _) | :exit(_, _) => palette.asphalt

@@ -229,8 +229,10 @@ fn exit_from_edge(road: Road) -> List<Place> {
 fn joined_later(site: Junction, changer: Car) -> List<Place> {
   var places = List<Place>(), is_later = false
   for car in site.traffic.cars {
-    has_entered = car.trail.last() is some(:approach(_, _, _))
-    has_changed = car.trail.last() is some(:ring(:inner, _)) and car.place is :ring(:outer, _)
+    trail = car.trail()
+    came_from = trail.get(trail.size - 2)?.place
+    has_entered = came_from is some(:approach(_, _, _))
+    has_changed = came_from is some(:ring(:inner, _)) and car.place is :ring(:outer, _)
     if has_entered or (has_changed and is_later) { places.push(car.place) }
     if car.driver == changer.driver { is_later = true }
   }
