@@ -1,10 +1,9 @@
 // The state of the page that compares layouts, and its keys. It lasts only while the page is open,
 // and the flows can't be changed in that time, so its figures are never out of date.
 import extra/term_ui as ui
-import ./drivers { Group }
+import ./drivers { Group, groups }
 import ./entrances { Layout }
 import ./layouts { Letter, Shelf }
-import ./results
 import ./study { Study }
 import ./trials { Trials }
 
@@ -43,8 +42,8 @@ pub fn Comparison.handle_keys(edit self, edit shelf: Shelf) -> Request {
   if ui.is_pressed(:enter) { return :put_on(shelf.kept_layout(picked)) }
   if ui.is_pressed(:left) { @picked = beside(shelf.letters(), picked, -1) }
   if ui.is_pressed(:right) { @picked = beside(shelf.letters(), picked, 1) }
-  if ui.is_pressed(:up) { @row = beside(results.groups, @row, -1) }
-  if ui.is_pressed(:down) { @row = beside(results.groups, @row, 1) }
+  if ui.is_pressed(:up) { @row = beside(groups, @row, -1) }
+  if ui.is_pressed(:down) { @row = beside(groups, @row, 1) }
   if ui.is_pressed(:char('b')) { shelf.make_baseline(picked) }
   if ui.is_pressed(:char('x')) {
     shelf.forget(picked)

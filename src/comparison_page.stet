@@ -1,13 +1,13 @@
 // Draws the page on which the kept layouts stand side by side.
 import extra/term_ui as ui
 import extra/tui { Run, Style }
+import ./columns
 import ./comparison { Comparison }
-import ./drivers { Group }
+import ./drivers { Group, groups }
 import ./entrances { Layout }
 import ./footer { Keys }
 import ./layouts { Letter, Shelf }
 import ./palette
-import ./results
 import ./roads { Road }
 import ./scores { Figure, Mark, Score }
 import ./trials { Trials, hours_compared }
@@ -42,8 +42,8 @@ pub fn show(page: Comparison, shelf: Shelf, present: Layout, rows: Size) {
     ui.column(() => {
       if is_ready { title() } else { progress(page.trials, shelf.layouts()) }
       headings(page, shelf, present)
-      for group in results.groups {
-        var runs: List<Run> = [pickable(results.row_name(group), group == page.row)]
+      for group in groups {
+        var runs: List<Run> = [pickable(columns.row_name(group), group == page.row)]
         if is_ready { runs += figures(page, shelf, baseline, group) }
         ui.styled_text(runs, wraps: false)
       }
@@ -103,7 +103,7 @@ fn headings(page: Comparison, shelf: Shelf, present: Layout) {
 }
 
 fn heading(shelf: Shelf, above: fn(Letter) -> Run) {
-  var runs: List<Run> = [Run { text: " ".repeat(1 + results.name_width) }]
+  var runs: List<Run> = [Run { text: " ".repeat(1 + columns.name_width) }]
   for letter in shelf.letters() {
     cell = above(letter)
     runs += [divider, Run { ..cell, text: cell.text.pad_end(column_names.size) }]
@@ -119,8 +119,8 @@ fn figures(page: Comparison, shelf: Shelf, baseline: Letter, group: Group) -> Li
 
 fn cells(score: Score, baseline: Score) -> List<Run> {
   queue = match score.longest_queue {
-    some(cars) => results.number(cars)
-    none => Run { text: " ".repeat(results.number_width) }
+    some(cars) => columns.number(cars)
+    none => Run { text: " ".repeat(columns.number_width) }
   }
 
   [divider] + marked(score.delay, baseline.delay) + marked(score.laps, baseline.laps) + [queue]
@@ -128,7 +128,7 @@ fn cells(score: Score, baseline: Score) -> List<Run> {
 
 fn marked(figure: Figure, baseline: Figure) -> List<Run> {
   mark = symbol(figure.mark(baseline))
-  [results.number(figure.overall, mark.style), mark]
+  [columns.number(figure.overall, mark.style), mark]
 }
 
 fn legend() {
@@ -138,12 +138,12 @@ fn legend() {
 }
 
 fn hourly_delays(page: Comparison, shelf: Shelf) {
-  name = results.row_name(page.row).text
+  name = columns.row_name(page.row).text
   seed = page.trials.first_seed
   ui.label("{name.trim()}: delay per car in each hour, from seed {seed} on", palette.heading)
   for letter in shelf.letters() {
     delays =
-      score_of(page, shelf, letter, page.row).delay.hourly.map(delay => results.number(delay))
+      score_of(page, shelf, letter, page.row).delay.hourly.map(delay => columns.number(delay))
     ui.styled_text([Run { text: " {letter.title}" }] + delays, wraps: false)
   }
 }

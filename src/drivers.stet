@@ -23,6 +23,10 @@ pub fn Driver.to(self) -> Road {
 // The drivers that one row of the table counts.
 pub type Group = from(Road) | nerve(Nerve) | everyone
 
+// In the order of the rows, both in the table and in the comparison.
+pub const groups: List<Group> =
+  Road.all.map(road => Group.from(road)) + Nerve.all.map(nerve => Group.nerve(nerve)) + [:everyone]
+
 pub spec fn Group.has(self, driver: Driver) -> Bool {
   match self {
     :from(road) => driver.from == road

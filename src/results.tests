@@ -1,7 +1,10 @@
 // These drive the whole interface.
 import extra/tui { Color }
+import ./columns { number_width }
 import ./desks { Desk, desk_after, figures, right }
+import ./drivers { Nerve }
 import ./frames { cells }
+import ./roads { Road }
 
 const titles = ["North", "East", "South", "West", "Bold", "Steady", "Timid", "All"]
 
