@@ -8,9 +8,10 @@ import ./entrances { Layout }
 import ./footer { Keys }
 import ./layouts { Letter, Shelf }
 import ./palette
-import ./roads { Road }
+import ./roads { Road, Turn }
 import ./scores { Figure, Mark, Score }
 import ./trials { Trials, hours_compared }
+import ./wording
 
 // With four layouts, the page fills 24 rows. This many leave a blank line between its parts.
 const roomy_rows = 28
@@ -154,7 +155,9 @@ fn describe(letter: Letter, layout: Layout) {
     ui.label("Layout {letter.title}", palette.heading)
     ui.column(
       () => for road in Road.all {
-        settings = footer.entrance_keys(layout[Int(road)]).map(((_, setting)) => setting)
+        entrance = layout[Int(road)]
+        arrows = Turn.all.map(turn => wording.marking(entrance, turn))
+        settings = arrows + [wording.bypass(entrance), wording.signal(entrance)]
         ui.label("{road.title.pad_end(5)}  {settings.join("  ")}")
       }
     )

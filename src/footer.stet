@@ -2,10 +2,10 @@
 import extra/term_ui as ui
 import extra/tui { Run, Style }
 import ./app { App }
-import ./entrances { Entrance, signal_cycle }
+import ./entrances { Entrance }
 import ./layouts { Keeping }
 import ./palette
-import ./roads { Road, Turn }
+import ./wording
 
 pub type Keys = List<(Text, Text)>
 
@@ -36,22 +36,37 @@ const top_keys: Keys = [
   ("e", "block exit"),
 ]
 
+type Line = trail(Text) | message(Keeping) | keys(title: Text, Keys) | blank
+
 pub fn show(app: App) {
-  match app.study.followed {
-    some(followed) => ui.label(followed.describe(app.study.junction), Style { color: :yellow })
-    none => message_or_keys(app.keeping, if app.form is none { top_keys } else { [] })
+  for line in lines(app) {
+    match line {
+      :trail(text) => ui.label(text, Style { color: :yellow })
+      :message(outcome) => keeping_message(outcome)
+      :keys(title, keys) => key_line(title, keys)
+      :blank => ui.label("")
+    }
   }
-
-  if app.form is not none { return key_line("Flows", form_keys) }
-
-  key_line(app.selected.title, entrance_keys(app.study.junction.entrance(app.selected)))
-
-  // A message moves down here when a trail needs the first line.
-  message_or_keys(if app.study.followed is none { none } else { app.keeping }, main_keys)
 }
 
-fn message_or_keys(keeping: Keeping?, keys: Keys) {
-  outcome = keeping else return key_line("", keys)
+// A trail takes the first line. So does what `k` says, unless a trail has it.
+fn lines(app: App) -> [Line; 3] {
+  trail = app.study.followed.map(followed => Line.trail(followed.describe(app.study.junction)))
+  if app.form is not none {
+    return [trail else :blank, :keys("Flows", form_keys), :blank]
+  }
+
+  road = app.selected
+  entrance = Line.keys(road.title, entrance_keys(app.study.junction.entrance(road)))
+  match (trail, app.keeping) {
+    (none, none) => [:keys("", top_keys), entrance, :keys("", main_keys)]
+    (none, some(outcome)) => [:message(outcome), entrance, :keys("", main_keys)]
+    (some(driver), none) => [driver, entrance, :keys("", main_keys)]
+    (some(driver), some(outcome)) => [driver, entrance, :message(outcome)]
+  }
+}
+
+fn keeping_message(outcome: Keeping) {
   message = match outcome {
     :kept(letter) => "Kept as layout {letter.title}."
     :already_kept(letter) => "Already kept as layout {letter.title}."
@@ -62,16 +77,14 @@ fn message_or_keys(keeping: Keeping?, keys: Keys) {
 }
 
 // Each key that changes an entrance, with how it's set now.
-pub fn entrance_keys(entrance: Entrance) -> Keys {
-  var keys: Keys = []
-  for turn in Turn.all {
-    keys.push((turn.name[..1], "{turn.name}: {entrance.marking(turn).name}"))
-  }
-
-  timing = "red {entrance.red_seconds}/{signal_cycle}"
-  keys.push(("b", if entrance.has_bypass { "bypass on" } else { "no bypass" }))
-  keys.push(("s", if entrance.has_signal() { timing } else { "no signal" }))
-  keys
+fn entrance_keys(entrance: Entrance) -> Keys {
+  [
+    ("l", wording.marking(entrance, :left)),
+    ("a", wording.marking(entrance, :ahead)),
+    ("r", wording.marking(entrance, :right)),
+    ("b", wording.bypass(entrance)),
+    ("s", wording.signal(entrance)),
+  ]
 }
 
 pub fn key_line(title: Str, keys: Keys) {

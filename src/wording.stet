@@ -1,4 +1,6 @@
-// Numbers and times as the panels show them.
+// Numbers, times and an entrance's settings, as the panels show them.
+import ./entrances { Entrance, signal_cycle }
+import ./roads { Turn }
 
 pub fn clock(seconds: Size) -> Text {
   "{seconds / 3600}:{(seconds / 60 % 60).zero_pad(2)}:{(seconds % 60).zero_pad(2)}"
@@ -23,3 +25,15 @@ pub fn compact(count: Int) -> Text {
 expect [9999, 10_000, 999_999, 1_000_000].map(compact) == ["9999", "10k", "999k", "1M"]
 
 test "any count fits its column" (count: Size) { expect compact(count).size <= 4 }
+
+pub fn marking(entrance: Entrance, turn: Turn) -> Text {
+  "{turn.name}: {entrance.marking(turn).name}"
+}
+
+pub fn bypass(entrance: Entrance) -> Text {
+  if entrance.has_bypass { "bypass on" } else { "no bypass" }
+}
+
+pub fn signal(entrance: Entrance) -> Text {
+  if entrance.has_signal() { "red {entrance.red_seconds}/{signal_cycle}" } else { "no signal" }
+}
