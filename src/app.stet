@@ -20,12 +20,14 @@ const speeds = [
   Speed { beat: 50ms, seconds: 15 },
 ]
 
+// What the student is doing. The help can open over any of these.
+pub type Mode = watching | form(Form) | comparison(Comparison)
+
 pub type App {
   pub study: Study,
   // The entrance that the keys change.
   pub selected: Road = :south,
-  pub form: Form? = none,
-  pub comparison: Comparison? = none,
+  pub mode: Mode = :watching,
   pub shelf: Shelf = Shelf(),
   // What came of `k`, if that was the last key.
   pub keeping: Keeping? = none,
@@ -40,6 +42,11 @@ pub fn App.keep_layout(edit self) {
   claim identical(@study, old @study)
 
   @keeping = @shelf.keep(@study.junction.entrances)
+}
+
+// The traffic waits under the help, the form and the comparison.
+pub fn App.is_traffic_running(self) -> Bool {
+  @mode is :watching and not @shows_help and not @is_paused
 }
 
 pub fn App.speed(self) -> Speed { speeds[@speed_index] }

@@ -7,9 +7,6 @@ import ./layouts { Letter, Shelf }
 import ./study { Study }
 import ./trials { Trials }
 
-// An hour is run at each beat. With a shorter one, a key that's slow to read never gets its turn.
-const beat = 5ms
-
 pub type Comparison {
   pub readonly trials: Trials,
   // It's none if nothing is kept.
@@ -29,11 +26,9 @@ pub fn Comparison.new(experiment: Study, shelf: Shelf) -> Comparison {
   Comparison { trials: Trials(experiment.seed, experiment.demand), picked: shelf.baseline }
 }
 
-// An hour takes some hundredths of a second, so a key never has long to wait.
-pub fn Comparison.work(edit self, shelf: Shelf) {
-  layouts = shelf.layouts()
-  if not @trials.are_done(layouts) and ui.every("trial", beat) { @trials.run_next(layouts) }
-}
+pub fn Comparison.is_ready(self, shelf: Shelf) -> Bool { @trials.are_done(shelf.layouts()) }
+
+pub fn Comparison.run_next_hour(edit self, shelf: Shelf) { @trials.run_next(shelf.layouts()) }
 
 pub fn Comparison.handle_keys(edit self, edit shelf: Shelf) -> Request {
   if ui.is_pressed(:escape) or ui.is_pressed(:char('c')) { return :close }

@@ -38,7 +38,7 @@ table symbol(mark: Mark?) -> Run {
 // `present` is the layout that's on the junction.
 pub fn show(page: Comparison, shelf: Shelf, present: Layout, rows: Size) {
   (some(baseline), some(picked)) = (shelf.baseline, page.picked) else return show_nothing_kept()
-  is_ready = page.trials.are_done(shelf.layouts())
+  is_ready = page.is_ready(shelf)
   ui.column(height: :fill, gap: if rows >= roomy_rows { 1 } else { 0 }, children: () => {
     ui.column(() => {
       if is_ready { title() } else { progress(page.trials, shelf.layouts()) }

@@ -10,7 +10,7 @@ const delete = "\x1b[3~"
 fn Desk.south_flows(self) -> List<Int> { @flows()[6..9] }
 
 fn Desk.picked_cell(self) -> (Road, Turn) {
-  form = @app.form else panic("the form is closed")
+  :form(form) = @app.mode else panic("the form is closed")
   (form.from, form.turn)
 }
 
@@ -189,7 +189,7 @@ test "between flows, the form lets the student pause, rerun and read the help" {
   (key, shown) = each((" ", "paused  0:00:10"), ("n", "5×  0:00:00"), ("?", "Help"))
   var desk = Desk()
   _ = desk.run(10)
-  expect desk.press("d7\r{key}").contains(shown) and desk.app.form is not none
+  expect desk.press("d7\r{key}").contains(shown) and desk.app.mode is :form(_)
 }
 
 test "the help and q work while a flow is being typed" {

@@ -52,7 +52,7 @@ pub fn show(app: App) {
 // A trail takes the first line. So does what `k` says, unless a trail has it.
 fn lines(app: App) -> [Line; 3] {
   trail = app.study.followed.map(followed => Line.trail(followed.describe(app.study.junction)))
-  if app.form is not none {
+  if app.mode is :form(_) {
     return [trail else :blank, :keys("Flows", form_keys), :blank]
   }
 

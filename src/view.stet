@@ -1,6 +1,7 @@
 // How the screen is laid out, and what each key does.
 import extra/term_ui as ui
 import ./app { App }
+import ./clock
 import ./comparison { Comparison }
 import ./comparison_page
 import ./flow_form { Form }
@@ -24,12 +25,12 @@ const least_rows = plan.least_rows + footer_rows
 // This runs again after every key or timer, so the state changes only inside their handlers.
 pub fn show(edit app: App) {
   // The roads are only emptied on request.
-  claim never uses Study.restart except [run_clock]
+  claim never uses Study.restart except [pace_keys]
 
   ui.with_size((columns, rows) => {
     if columns < least_columns or rows < least_rows {
       ui.text("Enlarge the terminal to {least_columns}×{least_rows}, or press q to quit.")
-    } else if app.comparison is some(page) {
+    } else if app.mode is :comparison(page) {
       comparison_page.show(page, app.shelf, app.study.junction.entrances, rows)
     } else {
       screen(app, columns, rows)
@@ -41,7 +42,8 @@ pub fn show(edit app: App) {
     false
   })
 
-  if app.comparison is none { work_junction(edit app) } else { work_comparison(edit app) }
+  if app.mode is :comparison(_) { comparison_keys(edit app) } else { junction_keys(edit app) }
+  clock.run(edit app)
   if ui.is_pressed(:char('q')) { ui.quit() }
   if ui.is_pressed(:char('?')) { app.shows_help = true }
   if app.shows_help { app.shows_help = help.show() }
@@ -69,26 +71,26 @@ fn side_panel(app: App) {
 
   graphs.show(app.study, app.selected)
   ui.column(height: :fixed(table_rows), () => {
-    if app.form is some(form) { form.show(app.study.demand) } else { results.show(app.study) }
+    if app.mode is :form(form) { form.show(app.study.demand) } else { results.show(app.study) }
   })
 }
 
-fn work_junction(edit app: App) {
-  if edit app.form is some(form) {
-    if not form.handle_keys(edit app.study) { app.form = none }
+fn junction_keys(edit app: App) {
+  if edit app.mode is :form(form) {
+    if not form.handle_keys(edit app.study) { app.mode = :watching }
   } else {
     change_entrances(edit app)
     choose_trail(edit app)
     if ui.is_pressed(:char('e')) { app.study.block_exit(app.selected) }
-    if ui.is_pressed(:char('d')) { app.form = Form(app.selected) }
+    if ui.is_pressed(:char('d')) { app.mode = :form(Form(app.selected)) }
     if ui.is_pressed(:char('k')) { app.keep_layout() }
-    if ui.is_pressed(:char('c')) { app.comparison = Comparison(app.study, app.shelf) }
+    if ui.is_pressed(:char('c')) { app.mode = :comparison(Comparison(app.study, app.shelf)) }
   }
 
-  run_clock(edit app)
+  pace_keys(edit app)
 }
 
-fn work_comparison(edit app: App) {
+fn comparison_keys(edit app: App) {
   // The live run is left alone, unless another layout is put on the junction, as one change.
   claim if Study.apply never called { identical(app.study, old app.study) }
   claim Study.apply.calls.size <= 1
@@ -98,8 +100,7 @@ fn work_comparison(edit app: App) {
       and Comparison.handle_keys returned :put_on(layout)
   }
 
-  edit page = app.comparison else return
-  page.work(app.shelf)
+  :comparison(page) = edit app.mode else return
   match page.handle_keys(edit app.shelf) {
     :stay => return
     :close => {}
@@ -108,7 +109,7 @@ fn work_comparison(edit app: App) {
     }
   }
 
-  app.comparison = none
+  app.mode = :watching
 }
 
 fn change_entrances(edit app: App) {
@@ -136,7 +137,7 @@ fn choose_trail(edit app: App) {
   if ui.is_pressed(:escape) { experiment.followed = none }
 }
 
-fn run_clock(edit app: App) {
+fn pace_keys(edit app: App) {
   if ui.is_pressed(:char(' ')) { app.is_paused = not app.is_paused }
   if ui.is_pressed(:char('+')) or ui.is_pressed(:char('=')) { app.speed_up() }
   if ui.is_pressed(:char('-')) { app.slow_down() }
@@ -145,7 +146,4 @@ fn run_clock(edit app: App) {
     app.is_paused = true
     app.study.run(1)
   }
-
-  is_running = not app.is_paused and not app.shows_help and app.form is none
-  if is_running and ui.every("beat", app.speed().beat) { app.study.run(app.speed().seconds) }
 }

@@ -2,22 +2,6 @@ import ./cars { Car }
 import ./desks { Desk, desk_after, down, every_flow, left, right, up }
 import ./roads { Road }
 
-test "the traffic runs at the speed that's shown" {
-  (keys, shown) = each(("", "5×  0:00:05"), ("---", "1×  0:00:01"), ("++=++", "300×  0:05:00"))
-  var desk = Desk()
-  _ = desk.press(keys)
-  expect desk.wait(1s).contains(shown)
-}
-
-test "space pauses and resumes, and a dot runs one second" {
-  var desk = Desk()
-  _ = desk.press(" ")
-  expect desk.wait(1s).contains("paused  0:00:00")
-  expect desk.press("..").contains("paused  0:00:02")
-  _ = desk.press(" ")
-  expect desk.wait(1s).contains("0:00:07")
-}
-
 test "a screen of any size shows the junction or asks for more room" (columns: u8, rows: u8) {
   var desk = Desk(columns, rows)
   expect desk.press("").contains("Once More Around") == (columns >= 80 and rows >= 24)
@@ -67,7 +51,7 @@ test "no keys upset the program, or cut off a line" (choices: [u8; 16]) {
     var events = desk.session.active_events().filter(event => event != :key(:char('q'), :plain))
 
     // The session doesn't list what can be typed in the form.
-    if desk.app.form is not none {
+    if desk.app.mode is :form(_) {
       for digit in "0123456789".chars { events.push(:key(:char(digit), :plain)) }
     }
 
