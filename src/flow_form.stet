@@ -14,7 +14,14 @@ pub fn Form.new(from: Road) -> Form { Form { from } }
 
 // Returns whether the form stays open.
 pub fn Form.handle_keys(edit self, edit experiment: Study) -> Bool {
-  ui.on_event(event => event is :key(:char(key), :plain) and @type_key(key))
+  if ui.is_pressed(:char('d')) and @submit(edit experiment) { return false }
+
+  // Any other character goes in the cell, so that 41.5 can't be read as 415.
+  ui.on_event(event => {
+    :key(:char(key), :plain) = event else return false
+    @type_key(key)
+    true
+  })
 
   // Some terminals send Backspace as Ctrl-H.
   if ui.is_pressed(:backspace) or ui.is_pressed(:char('h'), mods: :ctrl) { _ = @typed.pop() }
@@ -27,20 +34,17 @@ pub fn Form.handle_keys(edit self, edit experiment: Study) -> Bool {
     @move(1, edit experiment)
   }
 
-  if ui.is_pressed(:char('d')) and @submit(edit experiment) { return false }
   not ui.is_pressed(:escape)
 }
 
-// Returns false for a shortcut. Any other key goes in the cell, so that 41.5 can't be read as 415.
-fn Form.type_key(edit self, key: Char) -> Bool {
-  if key is 'd' | 'q' | '?' or (key is ' ' | 'n' and @typed.is_empty()) { return false }
+pub fn Form.is_typing(self) -> Bool { not @typed.is_empty() }
 
+fn Form.type_key(edit self, key: Char) {
   @is_refused = false
   if @typed == "0" and key.is_digit() { @typed.clear() }
 
   // Whatever fills the cell can't be a flow, so nothing is dropped from a valid one.
   if @typed.size < cell_digits { @typed.push_char(key) }
-  true
 }
 
 // Sets the flow, if one has been typed. Returns false if it's refused.
@@ -84,7 +88,7 @@ pub fn Form.show(self, flows: Demand) {
 
 fn Form.cell(self, flows: Demand, from: Road, turn: Turn) -> List<Run> {
   is_selected = (from, turn) == (@from, @turn)
-  is_typing = is_selected and not @typed.is_empty()
+  is_typing = is_selected and @is_typing()
   value = if is_typing { "{@typed}" } else { "{flows.flow(from, turn)}" }
   [
     Run {
