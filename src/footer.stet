@@ -50,11 +50,9 @@ pub fn show(app: App) {
 }
 
 // A trail takes the first line. So does what `k` says, unless a trail has it.
-fn lines(app: App) -> [Line; 3] {
+fn lines(app: App) -> List<Line> {
   trail = app.study.followed.map(followed => Line.trail(followed.describe(app.study.junction)))
-  if app.mode is :form(_) {
-    return [trail else :blank, :keys("Flows", form_keys), :blank]
-  }
+  if app.mode is :form(_) { return [trail else :blank, :keys("Flows", form_keys)] }
 
   road = app.selected
   entrance = Line.keys(road.title, entrance_keys(app.study.junction.entrance(road)))
