@@ -122,12 +122,14 @@ pub fn Junction.step(edit self, arriving: [Driver]) -> Outcome {
 }
 
 fn Junction.join_backlogs(edit self, arriving: [Driver]) {
+  claim @population() == (old self).population() + arriving.size
   claim every driver: Driver {
     @presence(driver) == (old self).presence(driver) + arriving.count_of(driver)
   }
 
   for index, driver in arriving {
-    // Without this, the proof takes a long search.
+    // Without these, the proof takes a long search.
+    invariant @population() == (old self).population() + index
     invariant every other: Driver {
       @presence(other) == (old self).presence(other) + arriving[..index].count_of(other)
     }
