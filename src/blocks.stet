@@ -1,5 +1,4 @@
 // Which exits are blocked, and for how much longer.
-import arrays
 import ./roads { Road }
 
 const block_seconds = 60
@@ -18,6 +17,9 @@ pub fn Blocks.seconds_left(self, road: Road) -> Size { @remaining[Int(road)] }
 // Takes a second off every block, and returns the roads that are blocked during that second.
 pub fn Blocks.pass_second(edit self) -> List<Road> {
   blocked = Road.all.filter(road => @seconds_left(road) > 0)
-  @remaining = arrays.map(@remaining, seconds => max(seconds - 1, 0))
+  for edit seconds in @remaining {
+    if seconds > 0 { seconds -= 1 }
+  }
+
   blocked
 }
