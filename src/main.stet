@@ -9,6 +9,7 @@ import extra/term_ui as ui
 import ./app { App }
 import ./cars { Car }
 import ./junction { Junction }
+import ./study { Study }
 import ./traffic { Traffic }
 import ./view
 
@@ -19,6 +20,9 @@ claim never uses Traffic.move except [Traffic.step]
 claim never uses Traffic.step except [Junction.step]
 claim never uses Traffic.admit except [Junction.step]
 claim never uses Car.new except [Traffic.admit]
+
+// No second goes by without being counted in the table.
+claim never uses Junction.step except [Study.step]
 
 // Repaint the lanes of a busy roundabout while it runs.
 data Options {
