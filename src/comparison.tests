@@ -285,3 +285,29 @@ test "from 28 rows, a blank line comes before the legend, the hours and the desc
 
   expect lines[height - 1].starts_with("←→ layout")
 }
+
+test "the README's example gives its figures, however long the student watches" {
+  seconds = each(0, 600)
+  var desk = Desk()
+  _ = desk.run(seconds)
+  expect desk.press("d500\r400\r").contains("South  500 to W  400 to N")
+  _ = desk.press("d+")
+  _ = desk.run(seconds)
+  expect desk.press("k").contains("Kept as layout A.")
+  expect desk.press("{right}l").contains("East  l left: both")
+  _ = desk.run(seconds)
+  expect settle(edit desk, "kc").starts_with("""
+    In ten hours: seconds of delay per car, extra laps per 100 cars, longest queue
+            │▸A baseline      │ B
+            │                 │ on the junction
+            │delay  laps queue│delay  laps queue
+     North  │   51     5    53│  409✗    7   134
+     East   │  363     7   293│   25✓    9✗   28
+     South  │   24    14    51│  117✗   37✗  143
+     West   │   20    29    24│   27    23    22
+     Bold   │  131     7      │   97    13✗
+     Steady │  143    12      │  104    23✗
+     Timid  │  147    19      │  112    32✗
+    ▸All    │  141    13      │  104    23✗
+    """)
+}
