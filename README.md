@@ -68,10 +68,10 @@ one driver has been, and changes color where they missed their exit.
 **Reading the graphs and the table.** The graphs show each entrance's queue, with ▲ at your changes.
 The table counts since the last change, by the road that drivers came from and by nerve. It shows the
 cars that got out, the seconds lost per car, and the extra laps, in all and for every 100 cars that
-got out. A driver who was already here brings along the seconds that they had lost. "was" is the same
-figure before the change. After two simulated minutes, a figure that's clearly lower than "was" is
-green, and one that's clearly higher is red. But a delay is red only if it would also be red without
-the seconds that were lost before the change.
+got out. A driver who was already here brings along the seconds that they had lost. The seconds per
+car and the laps per 100 each have a "was", which is the same figure before the change. After two
+simulated minutes, a figure that's clearly lower than "was" is green, and one that's clearly higher
+is red. But a delay is red only if it would also be red without the seconds lost before the change.
 
 **Entering flows.** Type a number in the form's picked cell. Enter, Tab or → sets it and moves on,
 and Shift-Tab or ← sets it and moves back. Backspace or Ctrl-H takes back a digit. Delete or Ctrl-U
@@ -170,7 +170,7 @@ In the lists below, each sentence is proved unless it says that something is onl
 - While any layout is kept, one is the baseline. If that's forgotten, the earliest letter takes over.
 - Keeping, comparing and forgetting leave the live run as it was. Putting a different layout on the
   junction is one change.
-- The passing of time moves no traffic while the help, the form or the comparison is open. It's only
+- The clock moves no traffic while the help, the form or the comparison is open. It's only
   tested that the traffic still waits when you press keys there, and that it then carries on.
 - A layout has no figures until all ten hours are done. Each hour uses that layout, its own seed, and
   the flows from when the page opened. It's only tested that each is a full hour, with the figures

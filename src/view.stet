@@ -1,4 +1,4 @@
-// How the screen is laid out.
+// Lays out the screen, and then gives the keys and the clock their turn.
 import extra/term_ui as ui
 import ./app { App }
 import ./clock
